@@ -1,0 +1,28 @@
+// Points and strokes on the oscilloscope's screen.
+
+must not panic
+
+// A place on the screen, which is also a stereo sample: x is the left channel and points right, and
+// y is the right channel and points up.
+pub data Point { x: i16, y: i16 }
+
+Point is Ordered
+
+pub data Stroke { from: Point, to: Point }
+
+pub fn Stroke.reversed(self) -> Stroke { Stroke { from: @to, to: @from } }
+
+// An upright rectangle, which includes its edges.
+pub data Bounds { low: Point, high: Point } where low.x <= high.x and low.y <= high.y
+
+pub fn Bounds.of(point: Point) -> Bounds { Bounds { low: point, high: point } }
+
+pub fn Bounds.including(self, point: Point) -> Bounds {
+  Bounds {
+    low: Point { x: min(@low.x, point.x), y: min(@low.y, point.y) },
+    high: Point { x: max(@high.x, point.x), y: max(@high.y, point.y) },
+  }
+}
+
+pub fn Bounds.width(self) -> Int { Int(@high.x) - @low.x }
+pub fn Bounds.height(self) -> Int { Int(@high.y) - @low.y }

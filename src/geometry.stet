@@ -8,6 +8,11 @@ pub data Point { x: i16, y: i16 }
 
 Point is Ordered
 
+pub fn Point.squared_distance(self, other: Point) -> Int {
+  (dx, dy) = (Int(other.x) - @x, Int(other.y) - @y)
+  dx * dx + dy * dy
+}
+
 pub data Stroke { from: Point, to: Point }
 
 pub fn Stroke.reversed(self) -> Stroke { Stroke { from: @to, to: @from } }
@@ -26,3 +31,8 @@ pub fn Bounds.including(self, point: Point) -> Bounds {
 
 pub fn Bounds.width(self) -> Int { Int(@high.x) - @low.x }
 pub fn Bounds.height(self) -> Int { Int(@high.y) - @low.y }
+
+// Returns the point in the rectangle that's closest to the given one.
+pub fn Bounds.closest_to(self, point: Point) -> Point {
+  Point { x: point.x.clamp(@low.x, @high.x), y: point.y.clamp(@low.y, @high.y) }
+}

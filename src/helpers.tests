@@ -1,8 +1,28 @@
 // Shapes that several modules' tests use.
+import random
+import ./drawing { Drawing }
 import ./geometry { Point, Stroke }
 
 pub fn point(x: Int, y: Int) -> Point { Point { x: i16(x), y: i16(y) } }
 
 pub fn stroke(x0: Int, y0: Int, x1: Int, y1: Int) -> Stroke {
   Stroke { from: point(x0, y0), to: point(x1, y1) }
+}
+
+// How far a generated drawing's points are from the middle. On a small grid, strokes often meet.
+pub table Spread | reach: Int {
+  crowded        | 2
+  loose          | 8
+  whole_screen   | 32_767
+}
+
+// Returns a drawing of up to `count` + 1 strokes, which are placed at random.
+pub fn scribble(seed: Int, count: Size, spread: Spread) -> Drawing {
+  var rng = random.new(seed)
+  reach = spread.reach
+  paths = List.filled_by(count, _ => List.filled_by(2, _ => {
+    point(rng.between(-reach, reach), rng.between(-reach, reach))
+  }))
+
+  Drawing.of(paths + [[point(0, 0), point(reach, 1)]]) else panic("the last path is a stroke")
 }

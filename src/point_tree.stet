@@ -49,6 +49,8 @@ fn arrange(edit branch: [Node]) {
   arrange(edit branch[middle + 1..])
 }
 
+pub fn PointTree.group_of(self, index: Size) -> Size { @nodes[@positions[index]].group }
+
 pub fn PointTree.set_group(edit self, index: Size, group: Size) {
   position = @positions[index]
   if @nodes[position].group == group { return }

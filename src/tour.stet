@@ -18,6 +18,11 @@ pub fn plan(drawing: Drawing) -> Tour {
   Tour { legs }
 }
 
+// Returns the strokes in the order and direction in which the beam traces them.
+pub fn Tour.traced_strokes(self) -> List<Stroke> {
+  @legs.filter(leg => leg.stroke is not none).map(leg => leg.line)
+}
+
 // Each leg starts where the one before it ended, and the last ends where the first began.
 spec fn is_closed_walk(legs: [Leg]) -> Bool {
   legs.size > 0

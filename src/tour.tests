@@ -47,7 +47,7 @@ test "every drawing on five points has a tour" {
 
 test "any scribble has a tour" (seed: Int, count: u8, spread: Spread) {
   picture = scribble(seed, count, spread)
-  lit = plan(picture).legs.filter(leg => leg.stroke is not none).map(leg => leg.line)
+  lit = plan(picture).traced_strokes()
   expect lit.size == picture.strokes.size
   for line in picture.strokes { expect lit.has(line) or lit.has(line.reversed()) }
 }

@@ -1,0 +1,101 @@
+// Turns a tour into one loop of samples.
+//
+// The strokes are laid end to end, and the samples are spread evenly over that whole length, so the
+// spacing carries on around corners. A jump gets no samples: the beam crosses it between the last
+// sample before it and the first after it, which is as quick as a sound can make it.
+import ./geometry { Point, Stroke }
+
+// Distances along strokes are fixed-point numbers, counted in ticks.
+const ticks_per_unit = 256
+
+// The screen's diagonal is 92,681 units long, which is under 2^25 ticks.
+type Ticks = Int where 1 <= it <= 1 << 25
+
+// With samples further apart than 1/128 of the screen, corners and ends would look cut off.
+const widest_step = 512 * ticks_per_unit
+
+// Strokes that are shorter than a step may add one part in this many to the loop's length.
+const padding_parts = 100
+
+pub type SampleCount = Int where 1 <= it <= 1 << 30
+
+// Returns the samples of one loop along these strokes: as many as are wanted, or more if the
+// strokes need them. Returns none if that's more than `most`.
+pub fn sample_loop(strokes: [Stroke], wanted: SampleCount, most: SampleCount) -> List<Point>? {
+  require strokes.size > 0
+
+  lengths = strokes.map(stroke => length_of(stroke))
+  step = choose_step(lengths, wanted)
+
+  // A stroke that's shorter than a step is stretched to one, so that it can't be missed.
+  spans: List<Ticks> = lengths.map(length => max(length, step))
+  total = spans.sum(span => Int(span))
+  count = max(wanted, total.ceil_div(step))
+  if count > most { return none }
+
+  var ruler = Ruler { whole: total / count, remainder: total % count, count }
+  var samples = List<Point>()
+  samples.reserve(count)
+  for i, stroke in strokes { ruler.mark(stroke, spans[i], edit samples) }
+  samples
+}
+
+// Returns the first whole number of ticks that's above the exact length, so it's never 0.
+fn length_of(stroke: Stroke) -> Ticks {
+  (stroke.from.squared_distance(stroke.to) * ticks_per_unit * ticks_per_unit).isqrt() + 1
+}
+
+// Returns the step that gives the wanted number of samples, unless the picture needs a shorter one.
+fn choose_step(lengths: [Ticks], wanted: SampleCount) -> Ticks {
+  total = lengths.sum(length => Int(length))
+  var fine: Ticks = 1, too_wide = min(total.ceil_div(wanted), widest_step) + 1
+  while too_wide - fine > 1 {
+    step = (fine + too_wide) / 2
+    padding = lengths.sum(length => max(step - length, 0))
+    if padding <= total / padding_parts { fine = step } else { too_wide = step }
+  }
+
+  fine
+}
+
+// Marks off steps of `whole + remainder / count` ticks. It carries the fraction, as Bresenham's
+// algorithm does, so `count` steps come to exactly the loop's length, and the step from the last
+// sample to the next loop's first is like any other.
+type Ruler {
+  whole: Size,
+  remainder: Size,
+  count: SampleCount,
+  carry: Size = 0,
+  offset: Size = 0,  // from the start of the current stroke to the next mark
+}
+
+// Adds the samples that fall on a stroke, and moves on to the next one.
+fn Ruler.mark(edit self, stroke: Stroke, span: Ticks, edit samples: List<Point>) {
+  while @offset < span {
+    samples.push(point_along(stroke, @offset, span))
+    @offset += @whole
+    @carry += @remainder
+    if @carry >= @count {
+      @carry -= @count
+      @offset += 1
+    }
+  }
+
+  @offset -= span
+}
+
+// Returns the sample that's nearest to the point `offset / span` of the way along a stroke.
+fn point_along(stroke: Stroke, offset: Size, span: Ticks) -> Point {
+  require offset < span
+
+  Point {
+    x: between(stroke.from.x, stroke.to.x, offset, span),
+    y: between(stroke.from.y, stroke.to.y, offset, span),
+  }
+}
+
+fn between(from: i16, to: i16, offset: Size, span: Ticks) -> i16 {
+  require offset < span
+
+  i16(from + (2 * (Int(to) - from) * offset + span).floor_div(2 * span))
+}

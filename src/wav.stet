@@ -1,0 +1,108 @@
+// The sound file: an ordinary WAV, with two channels of 16-bit PCM.
+//
+// A file is `header(rate, count)` followed by `count` packed samples, so a long one can be written
+// in pieces. The reader also takes other programs' files, which may have more chunks.
+
+// No file can crash the reader.
+must not panic
+
+import ./geometry { Point }
+
+const bytes_per_sample = 4
+const header_size = 44
+
+// The header has 32 bits for the size of the file, and for the bytes in a second.
+pub const max_samples = (0xffff_ffff - (header_size - 8)) / bytes_per_sample
+pub type Rate = Int where 1 <= it <= 0xffff_ffff / bytes_per_sample
+
+// The tags, read as little-endian numbers.
+const riff_tag: u32 = 0x4646_4952    // "RIFF"
+const wave_tag: u32 = 0x4556_4157    // "WAVE"
+const format_tag: u32 = 0x2074_6d66  // "fmt "
+const data_tag: u32 = 0x6174_6164    // "data"
+
+const pcm: u16 = 1
+const extensible: u16 = 0xfffe  // The real encoding is further on in the chunk.
+
+pub fn header(rate: Rate, count: Size) -> List<u8> {
+  proved require count <= max_samples
+
+  var bytes = List<u8>()
+  bytes.put_le32(riff_tag)
+  bytes.put_le32(u32(header_size - 8 + count * bytes_per_sample))
+  bytes.put_le32(wave_tag)
+
+  bytes.put_le32(format_tag)
+  bytes.put_le32(16)  // the size of this chunk
+  bytes.put_le16(pcm)
+  bytes.put_le16(2)  // channels
+  bytes.put_le32(u32(rate))
+  bytes.put_le32(u32(rate * bytes_per_sample))
+  bytes.put_le16(bytes_per_sample)
+  bytes.put_le16(16)  // bits in a channel
+
+  bytes.put_le32(data_tag)
+  bytes.put_le32(u32(count * bytes_per_sample))
+  bytes
+}
+
+pub fn pack(samples: [Point]) -> List<u8> {
+  proved require samples.size <= max_samples
+
+  var bytes = List.filled(samples.size * bytes_per_sample, u8(0))
+  for i, sample in samples { bytes.store_le32(i * bytes_per_sample, to_word(sample)) }
+  bytes
+}
+
+fn to_word(sample: Point) -> u32 { u32(u16.wrap(sample.x)) | (u32(u16.wrap(sample.y)) << 16) }
+fn from_word(word: u32) -> Point { Point { x: i16.wrap(word), y: i16.wrap(word >> 16) } }
+
+// A sound that's been read. It borrows the file's bytes, and unpacks samples as they're asked for.
+pub type Recording { pub readonly rate: Rate, packed: [u8] }
+
+pub fn Recording.size(self) -> Size { @packed.size / bytes_per_sample }
+
+pub fn Recording.sample(self, index: Size) -> Point {
+  require index < @size()
+
+  from_word(@packed.load_le32(index * bytes_per_sample))
+}
+
+pub table Unplayable | message: Str {
+  not_wav            | "it isn't a WAV file"
+  cut_short          | "the file is cut short"
+  no_format          | "the file doesn't give its format before its samples"
+  unsupported        | "the sound isn't 16-bit stereo PCM"
+  bad_rate           | "the sample rate is impossible"
+}
+
+pub fn read(file: [u8]) -> Recording fails Unplayable {
+  if file.le32(0) != riff_tag or file.le32(8) != wave_tag { fail :not_wav }
+
+  var rate: Rate? = none, rest = file[12..]
+  loop {
+    size = rest.le32(4) else fail :cut_short
+    body = rest.slice(8, 8 + Int(size)) else fail :cut_short
+    tag = rest.load_le32(0)
+    if tag == format_tag { rate = read_format(body) }
+    if tag == data_tag {
+      recording = Recording { rate: rate else fail :no_format, packed: body }
+      if body.size % bytes_per_sample != 0 { fail :cut_short }
+      return recording
+    }
+
+    // A chunk of an odd size is followed by a spare byte.
+    rest = rest.slice(8 + body.size + body.size % 2, rest.size) else fail :cut_short
+  }
+}
+
+fn read_format(chunk: [u8]) -> Rate fails Unplayable {
+  if chunk.size < 16 { fail :no_format }
+  encoding = if chunk.load_le16(0) == extensible { chunk.le16(24) } else { chunk.le16(0) }
+  (channels, block_size, bits) = (chunk.load_le16(2), chunk.load_le16(12), chunk.load_le16(14))
+  if encoding != pcm or channels != 2 or block_size != bytes_per_sample or bits != 16 {
+    fail :unsupported
+  }
+
+  Rate.of(chunk.load_le32(4)) else fail :bad_rate
+}

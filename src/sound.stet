@@ -1,0 +1,47 @@
+// From a drawing to the bytes of a sound file: one loop of samples, repeated.
+import ./beam
+import ./drawing { Drawing }
+import ./geometry { Point }
+import ./tour
+import ./wav
+
+pub data Timing {
+  rate: wav.Rate,
+  refresh: Int,      // the most loops in a second
+  length: Duration,  // the least that the sound lasts
+} where refresh >= 1 and length > 0s
+
+pub type Sound {
+  pub readonly rate: wav.Rate,
+  pub readonly one_loop: List<Point>,
+  pub readonly loops: Size,
+  pub readonly stroke_count: Size,
+  pub readonly jump_count: Size,
+} where one_loop.size >= 1 and loops >= 1 and one_loop.size * loops <= wav.max_samples
+
+pub data TooLong {}
+
+pub fn render(drawing: Drawing, timing: Timing) -> Sound fails TooLong {
+  route = tour.plan(drawing.fitted())
+  strokes = route.traced_strokes()
+  wanted = timing.rate.ceil_div(timing.refresh)
+  one_loop = beam.sample_loop(strokes, wanted, wav.max_samples) else fail TooLong {}
+
+  // The sound ends where a loop does, so a player that repeats it doesn't break the picture.
+  least = timing.length.micros().mul_div(timing.rate, 1_000_000, :ceiling) else fail TooLong {}
+  loops = least.ceil_div(one_loop.size)
+  if loops > wav.max_samples / one_loop.size { fail TooLong {} }
+
+  jump_count = route.legs.size - strokes.size
+  Sound { rate: timing.rate, one_loop, loops, stroke_count: strokes.size, jump_count }
+}
+
+pub fn Sound.size(self) -> Size { @one_loop.size * @loops }
+pub fn Sound.loop_seconds(self) -> F64 { F64(@one_loop.size) / F64(@rate) }
+
+// Passes the file to `add` in pieces, so that only one loop is ever in memory.
+pub fn Sound.write<E>(self, add: fn([u8]) fails E) {
+  add(wav.header(@rate, @size()))
+  packed = wav.pack(@one_loop)
+  for _ in 0..@loops { add(packed) }
+}

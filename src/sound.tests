@@ -1,0 +1,38 @@
+import ./helpers { Spread, scribble }
+
+fn Sound.file(self) -> List<u8> {
+  var file = List<u8>()
+  @write(piece => file.extend(piece))
+  file
+}
+
+fn square_sound(rate: wav.Rate, refresh: Int, length: Duration) -> Sound {
+  render(drawing.parse("0,0 1,0 1,1 0,1 0,0"), Timing { rate, refresh, length })
+}
+
+test "the length is rounded up to whole loops" {
+  expect square_sound(48_000, 50, 1s).size() == 48_000
+  expect square_sound(48_000, 50, 1s + 1us).size() == 48_000 + 960
+  expect square_sound(48_000, 50, 1us).size() == 960
+}
+
+test "a sound that a WAV file can't hold is refused" {
+  expect square_sound(48_000, 1, 22_369s).size() == 1_073_712_000
+  expect square_sound(48_000, 1, 22_370s) fails TooLong
+  expect square_sound(1_000_000_000, 1_000_000, 100_000_000h) fails TooLong
+}
+
+test "the file holds the same loop over and over, so nothing drifts" (
+  seed: Int,
+  count: u8,
+  spread: Spread,
+) {
+  sound = render(scribble(seed, count % 8, spread), Timing { rate: 8000, refresh: 9, length: 0.3s })
+  file = sound.file()
+  recording = wav.read(file)
+  expect recording.rate == 8000 and recording.size() >= 2400
+  expect recording.size() % sound.one_loop.size == 0
+  for i in 0..recording.size() {
+    expect recording.sample(i) == sound.one_loop[i % sound.one_loop.size]
+  }
+}

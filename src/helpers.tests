@@ -2,6 +2,7 @@
 import random
 import ./drawing { Drawing }
 import ./geometry { Point, Stroke }
+import ./wav
 
 pub fn point(x: Int, y: Int) -> Point { Point { x: i16(x), y: i16(y) } }
 
@@ -25,4 +26,8 @@ pub fn scribble(seed: Int, count: Size, spread: Spread) -> Drawing {
   }))
 
   Drawing.of(paths + [[point(0, 0), point(reach, 1)]]) else panic("the last path is a stroke")
+}
+
+pub fn wav_file(samples: [Point], rate: wav.Rate = 48_000) -> List<u8> {
+  wav.header(rate, samples.size) + wav.pack(samples)
 }

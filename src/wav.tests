@@ -1,13 +1,11 @@
-import ./helpers { point }
-
-fn file_of(rate: Rate, samples: [Point]) -> List<u8> { header(rate, samples.size) + pack(samples) }
+import ./helpers { point, wav_file }
 
 fn samples_of(file: [u8]) -> List<Point> {
   recording = read(file)
   List.filled_by(recording.size(), i => recording.sample(i))
 }
 
-fn example() -> List<u8> { file_of(48_000, [point(1, -2), point(-32_768, 32_767)]) }
+fn example() -> List<u8> { wav_file([point(1, -2), point(-32_768, 32_767)]) }
 
 test "the format, worked by hand" {
   format: [u8] = [16, 0, 0, 0, 1, 0, 2, 0, 0x80, 0xbb, 0, 0, 0, 0xee, 2, 0, 4, 0, 16, 0]
@@ -16,7 +14,7 @@ test "the format, worked by hand" {
 }
 
 test "a file reads back as it was written" (rate: Rate, samples: List<Point>) {
-  file = file_of(rate, samples)
+  file = wav_file(samples, rate)
   expect read(file).rate == rate and samples_of(file) == samples
 }
 

@@ -2,13 +2,17 @@
 import cli
 import io
 import system
+import terminal
+import ./display
 import ./drawing
+import ./scope { Scope }
 import ./sound { Sound, Timing }
-import ./wav
+import ./wav { Recording }
 
 // Turns a line drawing into a sound that draws it on an oscilloscope.
 type Command =
   | sound(drawing: cli.FileOrDash, SoundOptions)  // write a drawing as a WAV file
+  | show(sound: cli.FileOrDash, ShowOptions)      // play a WAV file into the oscilloscope
 
 Command is cli.Cli
 
@@ -20,6 +24,15 @@ data SoundOptions {
 }
 
 SoundOptions is cli.Cli { out as "-o --out FILE" }
+
+data ShowOptions {
+  rows: display.Rows?,  // the screen's height in lines, if it isn't to fit the terminal
+}
+
+ShowOptions is cli.Cli
+
+// The screen's height when there's no terminal to fit.
+const default_rows = 32
 
 type Length = Duration where it > 0s, "must be more than 0s"
 type Refresh = Int where it >= 1
@@ -46,6 +59,7 @@ fn report(exit_code: u8, message: Str) -> u8 {
 fn run(command: Command) fails Failure {
   match command {
     :sound(file, options) => write_sound(file, options)
+    :show(file, options) => show(file, options)
   }
 }
 
@@ -68,6 +82,28 @@ fn write_sound(file: cli.FileOrDash, options: SoundOptions) fails Failure {
   }
 
   io.print_error(summary(rendered))
+}
+
+fn show(file: cli.FileOrDash, options: ShowOptions) fails Failure {
+  bytes = read_input(file)
+  recording = wav.read(bytes) catch e { fail :bad_input("{file.text()}: {e.message}") }
+  print_still(recording, options.rows)
+}
+
+// Prints a long exposure of the whole sound, in which nothing fades.
+fn print_still(recording: Recording, rows: display.Rows?) {
+  var screen = Scope.new(display.side_for(rows else still_rows()), recording)
+  screen.play(recording, 0, recording.size())
+  for line in display.picture(screen, terminal.palette(:output), "") { Console.print(line) }
+}
+
+// Leaves a line for the shell's prompt.
+fn still_rows() -> display.Rows {
+  if Terminal.is_terminal(:output) and Terminal.size(:output) is :ok(columns, lines) {
+    display.rows_to_fit(columns, lines - 1)
+  } else {
+    default_rows
+  }
 }
 
 fn read_input(file: cli.FileOrDash) -> List<u8> fails Failure {

@@ -48,3 +48,20 @@ test "a sound that can't be made is refused, and nothing is written" with scenar
 test "whatever fails, the sound file is whole or absent" with scenarios {
   with_tool(() => check_all_or_nothing("sound kite -o a.wav --length 1ms --rate 8000"))
 }
+
+test "a sound is shown as a still picture when there's no terminal" with scenarios {
+  with_tool(() => {
+    expect run_command("sound kite -o a.wav --length 40ms").exit_code == 0
+    picture = """
+      ╭────────╮
+      │ ⢀⡠⠔⠢⢄⡀ │
+      │  ⠣⡀⢀⠜  │
+      │   ⠱⡎   │
+      │    ⠇   │
+      ╰────────╯
+      """
+    expect run_command("show a.wav --rows 4") == CommandResult { stdout: "{picture}\n" }
+    expect run_command("show -", input: read_file_bytes("a.wav") else []).stdout.lines().size == 34
+    expect run_command("show kite") == refusal(1, "kite: it isn't a WAV file")
+  })
+}

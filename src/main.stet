@@ -5,6 +5,7 @@ import system
 import terminal
 import ./display
 import ./drawing
+import ./player
 import ./scope { Scope }
 import ./sound { Sound, Timing }
 import ./wav { Recording }
@@ -26,6 +27,9 @@ data SoundOptions {
 SoundOptions is cli.Cli { out as "-o --out FILE" }
 
 data ShowOptions {
+  still: Bool,  // print one picture of the whole sound, as happens when there's no terminal
+  speed: player.Speed = 1.0,  // try 0.005 to follow the beam
+  fade: player.Fade = 150ms,  // how long the trace takes to lose half of its brightness
   rows: display.Rows?,  // the screen's height in lines, if it isn't to fit the terminal
 }
 
@@ -87,6 +91,20 @@ fn write_sound(file: cli.FileOrDash, options: SoundOptions) fails Failure {
 fn show(file: cli.FileOrDash, options: ShowOptions) fails Failure {
   bytes = read_input(file)
   recording = wav.read(bytes) catch e { fail :bad_input("{file.text()}: {e.message}") }
+  if not options.still {
+    knobs = player.Knobs { speed: options.speed, fade: options.fade, rows: options.rows }
+    has_ended = player.play(recording, knobs) catch e {
+      match e {
+        terminal.NoTerminal(_) => return print_still(recording, options.rows)
+        io.Error(reason) => fail :write_failed(reason.unquoted())
+        system.FsError(reason) => fail :write_failed("the terminal failed: {reason}")
+      }
+    }
+
+    if not has_ended { return }
+  }
+
+  // After a live show, this leaves the picture on the screen.
   print_still(recording, options.rows)
 }
 

@@ -1,6 +1,9 @@
 // These tests run the real main on a simulated machine.
+import tasks
+import extra/tui
 import server/scenarios {
-  CommandResult, check_all_or_nothing, read_file, read_file_bytes, run_command,
+  CommandResult, HostProcess, start_command, check_all_or_nothing, read_file, read_file_bytes,
+  run_command,
 }
 
 const kite = "0,0 2,3 0,4 -2,3 0,0 0,-2\n"
@@ -63,5 +66,62 @@ test "a sound is shown as a still picture when there's no terminal" with scenari
     expect run_command("show a.wav --rows 4") == CommandResult { stdout: "{picture}\n" }
     expect run_command("show -", input: read_file_bytes("a.wav") else []).stdout.lines().size == 34
     expect run_command("show kite") == refusal(1, "kite: it isn't a WAV file")
+  })
+}
+
+fn on_screen(process: HostProcess) -> Text {
+  var pane = tui.Pane.new(80, 24, 0)
+  _ = pane.push(process.terminal_output().bytes)
+  pane.frame(0).text()
+}
+
+fn lit_cells(process: HostProcess) -> Int {
+  on_screen(process).char_list().count(char => char is '⠁'..='⣿')
+}
+
+fn start_show(options: Str) -> HostProcess {
+  expect run_command("sound kite -o a.wav --length 1s --rate 24000").exit_code == 0
+  start_command("show a.wav {options}", has_terminal: true)
+}
+
+test "a live show keeps time, and leaves the picture behind" with scenarios {
+  with_tool(() => {
+    show = start_show("--rows 14")
+    expect show.wait_for_exit(0.9s) is none
+    expect on_screen(show).contains("s of 1.00s, q quits") and lit_cells(show) > 40
+
+    expect show.wait_for_exit(0.3s) == 0
+    expect not on_screen(show).contains("q quits") and lit_cells(show) > 40
+  })
+}
+
+test "in slow motion, the trace fades behind the beam" (is_lasting: Bool) with scenarios {
+  with_tool(() => {
+    show = start_show("--rows 14 --speed 0.02 --fade {if is_lasting { "1h" } else { "20ms" }}")
+    _ = tasks.sleep(1.2s)
+    expect if is_lasting { lit_cells(show) > 40 } else { 0 < lit_cells(show) < 15 }
+  })
+}
+
+test "the screen follows the terminal's size, and a key quits" with scenarios {
+  with_tool(() => {
+    show = start_show("")
+    _ = tasks.sleep(0.1s)
+    expect on_screen(show).contains("╭{"─".repeat(44)}╮")
+
+    show.resize(12, 24)
+    _ = tasks.sleep(0.1s)
+    expect on_screen(show).contains("╭{"─".repeat(10)}╮")
+
+    show.type_text(each("q", "\u{3}"))
+    expect show.wait_for_exit(0.1s) == 0
+  })
+}
+
+test "a knob that's out of range is refused" with scenarios {
+  with_tool(() => {
+    for option in ["--speed 0", "--speed -1", "--speed inf", "--fade 0s", "--rows 1"] {
+      expect run_command("show kite {option}").exit_code == 2
+    }
   })
 }

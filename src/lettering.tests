@@ -1,0 +1,21 @@
+// Counts the lines of a message that's all Ls, each of which is one curve.
+fn line_count(message: Str) -> Int { Set.of(write(message).map(curve => curve[0].y.bits())).size }
+
+test "a message is wrapped where that lets it be larger" {
+  expect line_count("") == 0
+  expect line_count("L L") == 1
+  expect line_count("LLLLLL LLLL") == 2
+  expect line_count("LLLLLLLLL LLLLLLLL LLLLL") == 3
+}
+
+test "every letter is written, in a line that's centered" {
+  xs = write("LL  L").flat_map(curve => curve.map(point => point.x))
+  expect xs.size == 9 and xs.min() == xs.max().map(right => -right)
+}
+
+test "a message that can't be written is refused" {
+  expect write("Zoë") fails :no_glyph('ë')
+  expect write("L".repeat(44)) fails :too_long
+  expect write("L".repeat(43)).size == 43
+  expect write("L ".repeat(2000)) fails :too_long
+}

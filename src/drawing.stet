@@ -63,6 +63,10 @@ fn parse_point(word: [u8]) -> Point? {
   Point { x: try i16.of(try x.to_int()), y: try i16.of(try (try y).to_int()) }
 }
 
+pub fn format(paths: [Polyline]) -> Text {
+  paths.map(path => path.map(point => "{point.x},{point.y}").join(" ") + "\n").join("")
+}
+
 // Centers the drawing, and magnifies it as far as the screen allows. The factor is a whole number,
 // so nothing is rounded, and strokes that met still meet.
 pub fn Drawing.fitted(self) -> Drawing {

@@ -22,7 +22,7 @@ const highest = 3.8
 const middle = -0.5
 
 // Returns how far a line of text may reach to each side, if its base is at this height.
-fn room_at(base: F64) -> F64 { min(13.0, base + 14.0) }
+fn room_at(base: F64) -> F64 { min(13.0, base + 13.4) }
 
 // From one line's top to the next one's, in the font's units.
 const leading = 9

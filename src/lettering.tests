@@ -15,7 +15,7 @@ test "every letter is written, in a line that's centered" {
 
 test "a message that can't be written is refused" {
   expect write("Zoë") fails :no_glyph('ë')
-  expect write("L".repeat(44)) fails :too_long
-  expect write("L".repeat(43)).size == 43
+  expect write("L".repeat(43)) fails :too_long
+  expect write("L".repeat(42)).size == 42
   expect write("L ".repeat(2000)) fails :too_long
 }

@@ -3,8 +3,9 @@ import cli
 import io
 import system
 import terminal
+import ./card
 import ./display
-import ./drawing
+import ./drawing { Drawing, Polyline }
 import ./player
 import ./scope { Scope }
 import ./sound { Sound, Timing }
@@ -12,19 +13,30 @@ import ./wav { Recording }
 
 // Turns a line drawing into a sound that draws it on an oscilloscope.
 type Command =
-  | sound(drawing: cli.FileOrDash, SoundOptions)  // write a drawing as a WAV file
-  | show(sound: cli.FileOrDash, ShowOptions)      // play a WAV file into the oscilloscope
+  | draw(CardOptions)  // make up a valentine, and print it as a drawing
+  // write a drawing, or a new valentine, as a WAV file
+  | sound(drawing: cli.FileOrDash?, SoundOptions)
+  | show(sound: cli.FileOrDash, ShowOptions)  // play a WAV file into the oscilloscope
 
 Command is cli.Cli
 
+data CardOptions {
+  message: Text?,  // the words in the heart, in place of BE MINE
+  seed: Int?,      // which card to make, in place of one at random
+}
+
+CardOptions is cli.Cli { message as "-m --message TEXT" }
+
 data SoundOptions {
-  out: cli.FileOrDash,      // the WAV file to write, or - for standard output
+  message: Text?,           // with no drawing, the words in the heart
+  seed: Int?,               // with no drawing, which card to make
+  out: cli.FileOrDash,      // the WAV file to write
   length: Length = 10s,     // how long it lasts, rounded up to whole loops
   rate: wav.Rate = 96_000,  // samples in a second
   refresh: Refresh = 50,    // loops in a second, or fewer if the drawing needs longer
 }
 
-SoundOptions is cli.Cli { out as "-o --out FILE" }
+SoundOptions is cli.Cli { message as "-m --message TEXT", out as "-o --out FILE" }
 
 data ShowOptions {
   still: Bool,  // print one picture of the whole sound, as happens when there's no terminal
@@ -62,20 +74,46 @@ fn report(exit_code: u8, message: Str) -> u8 {
 
 fn run(command: Command) fails Failure {
   match command {
+    :draw(options) => draw(options)
     :sound(file, options) => write_sound(file, options)
     :show(file, options) => show(file, options)
   }
 }
 
-fn write_sound(file: cli.FileOrDash, options: SoundOptions) fails Failure {
+fn draw(options: CardOptions) fails Failure {
+  (paths, seed) = make_card(options)
+  Console.print("# A valentine, from seed {seed}\n{drawing.format(paths).trim_end()}")
+}
+
+// Returns the card, and the seed that it came from.
+fn make_card(options: CardOptions) -> (List<Polyline>, Int) fails Failure {
+  seed = options.seed else Random.below(1_000_000)
+  paths = card.make(options.message else "BE MINE", seed) catch e { fail :bad_input(e.text()) }
+  (paths, seed)
+}
+
+fn choose_drawing(named: cli.FileOrDash?, options: SoundOptions) -> Drawing fails Failure {
+  file = named else {
+    (paths, seed) = make_card(CardOptions { message: options.message, seed: options.seed })
+    if options.seed is none { io.print_error("a valentine, from seed {seed}") }
+    return Drawing.of(paths) else panic("a card has a heart")
+  }
+
+  if options.message is not none or options.seed is not none {
+    fail :bad_input("--message and --seed make up a drawing, so they can't be used with one")
+  }
+
   if file.path() is some(input) and options.out.path() is some(output) {
     is_same = io.is_same_file(input, output) catch e { fail :bad_input(e.unquoted()) }
     if is_same { fail :bad_input("the sound would overwrite the drawing") }
   }
 
   text = read_input(file)
-  picture = drawing.parse(text) catch e { fail :bad_input("{file.text()}: {e.text()}") }
+  drawing.parse(text) catch e { fail :bad_input("{file.text()}: {e.text()}") }
+}
 
+fn write_sound(file: cli.FileOrDash?, options: SoundOptions) fails Failure {
+  picture = choose_drawing(file, options)
   timing = Timing { rate: options.rate, refresh: options.refresh, length: options.length }
   rendered = sound.render(picture, timing) catch _ {
     fail :bad_input("the sound would be over 4 GB, which is more than a WAV file can hold")

@@ -13,7 +13,9 @@ const header_size = 44
 
 // The header has 32 bits for the size of the file, and for the bytes in a second.
 pub const max_samples = (0xffff_ffff - (header_size - 8)) / bytes_per_sample
-pub type Rate = Int where 1 <= it <= 0xffff_ffff / bytes_per_sample
+const max_rate = 0xffff_ffff / bytes_per_sample
+
+pub type Rate = Int where 1 <= it <= max_rate
 
 // The tags, read as little-endian numbers.
 const riff_tag: u32 = 0x4646_4952    // "RIFF"
@@ -26,6 +28,8 @@ const extensible: u16 = 0xfffe  // The real encoding is further on in the chunk.
 
 pub fn header(rate: Rate, count: Size) -> List<u8> {
   proved require count <= max_samples
+
+  claim result.size == header_size and has_header(result, rate, count)
 
   var bytes = List<u8>()
   bytes.put_le32(riff_tag)
@@ -49,12 +53,27 @@ pub fn header(rate: Rate, count: Size) -> List<u8> {
 pub fn pack(samples: [Point]) -> List<u8> {
   proved require samples.size <= max_samples
 
+  claim holds(result, samples)
+
   var bytes = List.filled(samples.size * bytes_per_sample, u8(0))
-  for i, sample in samples { bytes.store_le32(i * bytes_per_sample, to_word(sample)) }
+  for i, sample in samples {
+    invariant bytes.size == samples.size * bytes_per_sample
+    invariant every done in 0..i {
+      bytes.load_le32(done * bytes_per_sample) == to_word(samples[done])
+    }
+
+    bytes.store_le32(i * bytes_per_sample, to_word(sample))
+  }
+
   bytes
 }
 
-fn to_word(sample: Point) -> u32 { u32(u16.wrap(sample.x)) | (u32(u16.wrap(sample.y)) << 16) }
+fn to_word(sample: Point) -> u32 {
+  claim from_word(result) == sample by bits
+
+  u32(u16.wrap(sample.x)) | (u32(u16.wrap(sample.y)) << 16)
+}
+
 fn from_word(word: u32) -> Point { Point { x: i16.wrap(word), y: i16.wrap(word >> 16) } }
 
 // A sound that's been read. It borrows the file's bytes, and unpacks samples as they're asked for.
@@ -77,13 +96,21 @@ pub table Unplayable | message: Str {
 }
 
 pub fn read(file: [u8]) -> Recording fails Unplayable {
+  claim if is_ours(file) {
+    succeeds and result.rate == file.load_le32(24) and result.packed == file[header_size..]
+  }
+
   if file.le32(0) != riff_tag or file.le32(8) != wave_tag { fail :not_wav }
 
-  var rate: Rate? = none, rest = file[12..]
+  var rate: Rate? = none, at = 12
   loop {
-    size = rest.le32(4) else fail :cut_short
-    body = rest.slice(8, 8 + Int(size)) else fail :cut_short
-    tag = rest.load_le32(0)
+    invariant if is_ours(file) {
+      at == 12 or (at == 36 and rate is some(it) and it == file.load_le32(24))
+    }
+
+    size = file.le32(at + 4) else fail :cut_short
+    body = file.slice(at + 8, at + 8 + Int(size)) else fail :cut_short
+    tag = file.load_le32(at)
     if tag == format_tag { rate = read_format(body) }
     if tag == data_tag {
       recording = Recording { rate: rate else fail :no_format, packed: body }
@@ -92,7 +119,7 @@ pub fn read(file: [u8]) -> Recording fails Unplayable {
     }
 
     // A chunk of an odd size is followed by a spare byte.
-    rest = rest.slice(8 + body.size + body.size % 2, rest.size) else fail :cut_short
+    at += 8 + body.size + body.size % 2
   }
 }
 
@@ -105,4 +132,52 @@ fn read_format(chunk: [u8]) -> Rate fails Unplayable {
   }
 
   Rate.of(chunk.load_le32(4)) else fail :bad_rate
+}
+
+// Whether the file begins as `header` makes it, in the fields that the reader looks at.
+spec fn has_header(file: [u8], rate: Int, count: Int) -> Bool {
+  file.size >= header_size
+    and file.load_le32(0) == riff_tag
+    and file.load_le32(8) == wave_tag
+    and file.load_le32(12) == format_tag
+    and file.load_le32(16) == 16
+    and file.load_le16(20) == pcm
+    and file.load_le16(22) == 2
+    and file.load_le32(24) == rate
+    and file.load_le16(32) == bytes_per_sample
+    and file.load_le16(34) == 16
+    and file.load_le32(36) == data_tag
+    and file.load_le32(40) == count * bytes_per_sample
+}
+
+// Whether the file is such a header, and then as many samples as it gives.
+spec fn is_ours(file: [u8]) -> Bool {
+  file.size >= header_size
+    and (file.size - header_size) % bytes_per_sample == 0
+    and 1 <= file.load_le32(24) <= max_rate
+    and has_header(file, file.load_le32(24), (file.size - header_size) / bytes_per_sample)
+}
+
+spec fn holds(packed: [u8], samples: [Point]) -> Bool {
+  packed.size == samples.size * bytes_per_sample and every i in 0..samples.size {
+    packed.load_le32(i * bytes_per_sample) == to_word(samples[i])
+  }
+}
+
+// A file reads back exactly as it was written.
+pub fn reads_back(rate: Rate, samples: [Point], index: Size) -> Bool {
+  require index < samples.size <= max_samples
+
+  claim succeeds and result
+
+  written = pack(samples)
+  spec packed = written
+  file = header(rate, samples.size) + written
+  prove has_header(file, rate, samples.size)
+  prove is_ours(file) and file[header_size..] == packed
+  recording = read(file)
+  prove packed.load_le32(index * bytes_per_sample) == to_word(samples[index])
+  recording.rate == rate
+    and recording.size() == samples.size
+    and recording.sample(index) == samples[index]
 }

@@ -3,7 +3,7 @@
 // The strokes are laid end to end, and the samples are spread evenly over that whole length, so the
 // spacing carries on around corners. A jump gets no samples: the beam crosses it between the last
 // sample before it and the first after it, which is as quick as a sound can make it.
-import ./geometry { Point, Stroke }
+import ./geometry { Point, Stroke, is_on }
 
 // Distances along strokes are fixed-point numbers, counted in ticks.
 const ticks_per_unit = 256
@@ -24,6 +24,8 @@ pub type SampleCount = Int where 1 <= it <= 1 << 30
 pub fn sample_loop(strokes: [Stroke], wanted: SampleCount, most: SampleCount) -> List<Point>? {
   require strokes.size > 0
 
+  claim if result is some(samples) { follows(samples, strokes) }
+
   lengths = strokes.map(stroke => length_of(stroke))
   step = choose_step(lengths, wanted)
 
@@ -36,8 +38,32 @@ pub fn sample_loop(strokes: [Stroke], wanted: SampleCount, most: SampleCount) ->
   var ruler = Ruler { whole: total / count, remainder: total % count, count }
   var samples = List<Point>()
   samples.reserve(count)
-  for i, stroke in strokes { ruler.mark(stroke, spans[i], edit samples) }
+  prove total <= count * step
+  prove ruler.longest_step() <= step
+  for i, stroke in strokes {
+    invariant ruler.offset < step and ruler.longest_step() <= step
+    invariant every sample in samples {
+      any line in strokes { is_on(sample, line) }
+    }
+
+    invariant every done in strokes[..i] {
+      any sample in samples { is_on(sample, done) }
+    }
+
+    ruler.mark(stroke, spans[i], edit samples)
+  }
+
   samples
+}
+
+// No sample is off the strokes, and no stroke is without a sample.
+pub spec fn follows(samples: [Point], strokes: [Stroke]) -> Bool {
+  (every sample in samples {
+    any stroke in strokes { is_on(sample, stroke) }
+  })
+    and every stroke in strokes {
+      any sample in samples { is_on(sample, stroke) }
+    }
 }
 
 // Returns the first whole number of ticks that's above the exact length, so it's never 0.
@@ -67,18 +93,25 @@ type Ruler {
   count: SampleCount,
   carry: Size = 0,
   offset: Size = 0,  // from the start of the current stroke to the next mark
+} where carry < count and remainder < count
+
+spec fn Ruler.longest_step(self) -> Int {
+  if @remainder == 0 { @whole } else { @whole + 1 }
 }
 
 // Adds the samples that fall on a stroke, and moves on to the next one.
 fn Ruler.mark(edit self, stroke: Stroke, span: Ticks, edit samples: List<Point>) {
+  require @offset < span
+
+  claim @offset < @longest_step() and @longest_step() == old @longest_step()
+  claim samples.size > old samples.size and samples[..old samples.size] == old samples
+  claim every i in old samples.size..samples.size { is_on(samples[i], stroke) }
+
   while @offset < span {
     samples.push(point_along(stroke, @offset, span))
-    @offset += @whole
-    @carry += @remainder
-    if @carry >= @count {
-      @carry -= @count
-      @offset += 1
-    }
+    carried = @carry + @remainder
+    @offset += if carried < @count { @whole } else { @whole + 1 }
+    @carry = if carried < @count { carried } else { carried - @count }
   }
 
   @offset -= span
@@ -88,14 +121,42 @@ fn Ruler.mark(edit self, stroke: Stroke, span: Ticks, edit samples: List<Point>)
 fn point_along(stroke: Stroke, offset: Size, span: Ticks) -> Point {
   require offset < span
 
-  Point {
-    x: between(stroke.from.x, stroke.to.x, offset, span),
-    y: between(stroke.from.y, stroke.to.y, offset, span),
-  }
+  claim is_on(result, stroke)
+
+  (from, to) = (stroke.from, stroke.to)
+  (x, y) = (between(from.x, to.x, offset, span), between(from.y, to.y, offset, span))
+  proof rounding_stays_near(
+    Int(x) - from.x,
+    Int(y) - from.y,
+    Int(to.x) - from.x,
+    Int(to.y) - from.y,
+    offset,
+    span,
+  )
+  Point { x, y }
+}
+
+// If (x, y) is a rounded point of the line through (dx, dy), their cross product is small.
+proof fn rounding_stays_near(x: Int, y: Int, dx: Int, dy: Int, offset: Int, span: Int) {
+  require span > 0
+  require -span <= 2 * (x * span - dx * offset) <= span
+  require -span <= 2 * (y * span - dy * offset) <= span
+
+  claim 2 * max(x * dy - y * dx, -(x * dy - y * dx)) <= max(dx, -dx) + max(dy, -dy)
+
+  (error_x, error_y) = (2 * (x * span - dx * offset), 2 * (y * span - dy * offset))
+  (cross, reach_x, reach_y) = (x * dy - y * dx, max(dx, -dx), max(dy, -dy))
+  prove 2 * cross * span == error_x * dy - error_y * dx
+  prove -reach_y * span <= error_x * dy <= reach_y * span
+  prove -reach_x * span <= error_y * dx <= reach_x * span
+  prove -(reach_x + reach_y) * span <= 2 * cross * span <= (reach_x + reach_y) * span
 }
 
 fn between(from: i16, to: i16, offset: Size, span: Ticks) -> i16 {
   require offset < span
+
+  claim min(from, to) <= result <= max(from, to)
+  claim -span <= 2 * ((Int(result) - from) * span - (Int(to) - from) * offset) <= span
 
   i16(from + (2 * (Int(to) - from) * offset + span).floor_div(2 * span))
 }

@@ -17,6 +17,17 @@ pub data Stroke { from: Point, to: Point }
 
 pub fn Stroke.reversed(self) -> Stroke { Stroke { from: @to, to: @from } }
 
+// Whether the point is within rounding error of the stroke: it's no further out than the stroke's
+// ends, and the stroke's line passes within half a unit of it on both axes at once.
+pub spec fn is_on(point: Point, stroke: Stroke) -> Bool {
+  (from, to) = (stroke.from, stroke.to)
+  (dx, dy) = (Int(to.x) - from.x, Int(to.y) - from.y)
+  cross = (Int(point.x) - from.x) * dy - (Int(point.y) - from.y) * dx
+  min(from.x, to.x) <= point.x <= max(from.x, to.x)
+    and min(from.y, to.y) <= point.y <= max(from.y, to.y)
+    and 2 * max(cross, -cross) <= max(dx, -dx) + max(dy, -dy)
+}
+
 // An upright rectangle, which includes its edges.
 pub data Bounds { low: Point, high: Point } where low.x <= high.x and low.y <= high.y
 

@@ -1,7 +1,7 @@
 // From a drawing to the bytes of a sound file: one loop of samples, repeated.
 import ./beam
 import ./drawing { Drawing }
-import ./geometry { Point }
+import ./geometry { Point, Stroke, is_on }
 import ./tour
 import ./wav
 
@@ -22,10 +22,15 @@ pub type Sound {
 pub data TooLong {}
 
 pub fn render(drawing: Drawing, timing: Timing) -> Sound fails TooLong {
-  route = tour.plan(drawing.fitted())
+  claim if succeeds { beam.follows(result.one_loop, drawing.fitted().strokes) }
+
+  fitted = drawing.fitted()
+  route = tour.plan(fitted)
   strokes = route.traced_strokes()
   wanted = timing.rate.ceil_div(timing.refresh)
   one_loop = beam.sample_loop(strokes, wanted, wav.max_samples) else fail TooLong {}
+  proof same_strokes(route.legs, strokes, fitted.strokes)
+  proof either_way(one_loop, strokes, fitted.strokes)
 
   // The sound ends where a loop does, so a player that repeats it doesn't break the picture.
   least = timing.length.micros().mul_div(timing.rate, 1_000_000, :ceiling) else fail TooLong {}
@@ -44,4 +49,43 @@ pub fn Sound.write<E>(self, add: fn([u8]) fails E) {
   add(wav.header(@rate, @size()))
   packed = wav.pack(@one_loop)
   for _ in 0..@loops { add(packed) }
+}
+
+spec fn is_same_line(a: Stroke, b: Stroke) -> Bool { a == b or (a.from == b.to and a.to == b.from) }
+
+spec fn are_same_lines(traced: [Stroke], drawn: [Stroke]) -> Bool {
+  (every a in traced {
+    any b in drawn { is_same_line(a, b) }
+  })
+    and every b in drawn {
+      any a in traced { is_same_line(a, b) }
+    }
+}
+
+proof fn same_strokes(legs: [tour.Leg], traced: [Stroke], drawn: [Stroke]) {
+  require tour.traces_each_once(legs, drawn)
+  require every line in traced {
+    any leg in legs { leg.stroke is not none and leg.line == line }
+  }
+
+  require every leg in legs {
+    if leg.stroke is not none { traced.has(leg.line) }
+  }
+
+  claim are_same_lines(traced, drawn)
+
+  prove every i in 0..drawn.size {
+    any leg in legs { leg.stroke is some(it) and it == i }
+  }
+}
+
+// It doesn't matter to the samples which way a stroke is traced.
+proof fn either_way(samples: [Point], traced: [Stroke], drawn: [Stroke]) {
+  require beam.follows(samples, traced), are_same_lines(traced, drawn)
+
+  claim beam.follows(samples, drawn)
+
+  prove every point: Point, a: Stroke, b: Stroke {
+    if is_same_line(a, b) { is_on(point, a) == is_on(point, b) }
+  }
 }

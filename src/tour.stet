@@ -20,6 +20,14 @@ pub fn plan(drawing: Drawing) -> Tour {
 
 // Returns the strokes in the order and direction in which the beam traces them.
 pub fn Tour.traced_strokes(self) -> List<Stroke> {
+  claim every line in result {
+    any leg in @legs { leg.stroke is not none and leg.line == line }
+  }
+
+  claim every leg in @legs {
+    if leg.stroke is not none { result.has(leg.line) }
+  }
+
   @legs.filter(leg => leg.stroke is not none).map(leg => leg.line)
 }
 
@@ -31,7 +39,7 @@ spec fn is_closed_walk(legs: [Leg]) -> Bool {
 }
 
 // Each stroke has one leg, which runs from one of its ends to the other. The other legs are jumps.
-spec fn traces_each_once(legs: [Leg], strokes: [Stroke]) -> Bool {
+pub spec fn traces_each_once(legs: [Leg], strokes: [Stroke]) -> Bool {
   (every index in 0..strokes.size {
     legs.count(leg => leg.stroke is some(it) and it == index) == 1
   }) and every leg in legs { is_faithful(leg, strokes) }

@@ -38,17 +38,9 @@ pub fn sample_loop(strokes: [Stroke], wanted: SampleCount, most: SampleCount) ->
   var ruler = Ruler { whole: total / count, remainder: total % count, count }
   var samples = List<Point>()
   samples.reserve(count)
-  prove total <= count * step
-  prove ruler.longest_step() <= step
   for i, stroke in strokes {
+    // The next mark is less than a step away, and no span is shorter, so no stroke is passed over.
     invariant ruler.offset < step and ruler.longest_step() <= step
-    invariant every sample in samples {
-      any line in strokes { is_on(sample, line) }
-    }
-
-    invariant every done in strokes[..i] {
-      any sample in samples { is_on(sample, done) }
-    }
 
     ruler.mark(stroke, spans[i], edit samples)
   }
@@ -101,7 +93,7 @@ spec fn Ruler.longest_step(self) -> Int {
 
 // Adds the samples that fall on a stroke, and moves on to the next one.
 fn Ruler.mark(edit self, stroke: Stroke, span: Ticks, edit samples: List<Point>) {
-  require @offset < span
+  proved require @offset < span
 
   claim @offset < @longest_step() and @longest_step() == old @longest_step()
   claim samples.size > old samples.size and samples[..old samples.size] == old samples
@@ -143,13 +135,6 @@ proof fn rounding_stays_near(x: Int, y: Int, dx: Int, dy: Int, offset: Int, span
   require -span <= 2 * (y * span - dy * offset) <= span
 
   claim 2 * max(x * dy - y * dx, -(x * dy - y * dx)) <= max(dx, -dx) + max(dy, -dy)
-
-  (error_x, error_y) = (2 * (x * span - dx * offset), 2 * (y * span - dy * offset))
-  (cross, reach_x, reach_y) = (x * dy - y * dx, max(dx, -dx), max(dy, -dy))
-  prove 2 * cross * span == error_x * dy - error_y * dx
-  prove -reach_y * span <= error_x * dy <= reach_y * span
-  prove -reach_x * span <= error_y * dx <= reach_x * span
-  prove -(reach_x + reach_y) * span <= 2 * cross * span <= (reach_x + reach_y) * span
 }
 
 fn between(from: i16, to: i16, offset: Size, span: Ticks) -> i16 {

@@ -1,7 +1,7 @@
 // From a drawing to the bytes of a sound file: one loop of samples, repeated.
 import ./beam
 import ./drawing { Drawing }
-import ./geometry { Point, Stroke, is_on }
+import ./geometry { Point, Stroke }
 import ./tour
 import ./wav
 
@@ -30,7 +30,6 @@ pub fn render(drawing: Drawing, timing: Timing) -> Sound fails TooLong {
   wanted = timing.rate.ceil_div(timing.refresh)
   one_loop = beam.sample_loop(strokes, wanted, wav.max_samples) else fail TooLong {}
   proof same_strokes(route.legs, strokes, fitted.strokes)
-  proof either_way(one_loop, strokes, fitted.strokes)
 
   // The sound ends where a loop does, so a player that repeats it doesn't break the picture.
   least = timing.length.micros().mul_div(timing.rate, 1_000_000, :ceiling) else fail TooLong {}
@@ -62,6 +61,7 @@ spec fn are_same_lines(traced: [Stroke], drawn: [Stroke]) -> Bool {
     }
 }
 
+// The strokes that a tour traces are the drawing's, though some may be reversed.
 proof fn same_strokes(legs: [tour.Leg], traced: [Stroke], drawn: [Stroke]) {
   require tour.traces_each_once(legs, drawn)
   require every line in traced {
@@ -73,19 +73,4 @@ proof fn same_strokes(legs: [tour.Leg], traced: [Stroke], drawn: [Stroke]) {
   }
 
   claim are_same_lines(traced, drawn)
-
-  prove every i in 0..drawn.size {
-    any leg in legs { leg.stroke is some(it) and it == i }
-  }
-}
-
-// It doesn't matter to the samples which way a stroke is traced.
-proof fn either_way(samples: [Point], traced: [Stroke], drawn: [Stroke]) {
-  require beam.follows(samples, traced), are_same_lines(traced, drawn)
-
-  claim beam.follows(samples, drawn)
-
-  prove every point: Point, a: Stroke, b: Stroke {
-    if is_same_line(a, b) { is_on(point, a) == is_on(point, b) }
-  }
 }

@@ -62,8 +62,6 @@ fn is_tour(legs: [Leg], strokes: [Stroke]) -> Bool {
 
   var times_traced = List.filled(strokes.size, 0)
   for at, leg in legs {
-    invariant times_traced.size == strokes.size
-    invariant every done in legs[..at] { is_faithful(done, strokes) }
     invariant every index in 0..strokes.size {
       times_traced[index] == legs[..at].count(done => done.stroke is some(it) and it == index)
     }

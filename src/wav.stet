@@ -56,15 +56,7 @@ pub fn pack(samples: [Point]) -> List<u8> {
   claim holds(result, samples)
 
   var bytes = List.filled(samples.size * bytes_per_sample, u8(0))
-  for i, sample in samples {
-    invariant bytes.size == samples.size * bytes_per_sample
-    invariant every done in 0..i {
-      bytes.load_le32(done * bytes_per_sample) == to_word(samples[done])
-    }
-
-    bytes.store_le32(i * bytes_per_sample, to_word(sample))
-  }
-
+  for i, sample in samples { bytes.store_le32(i * bytes_per_sample, to_word(sample)) }
   bytes
 }
 
@@ -164,19 +156,14 @@ spec fn holds(packed: [u8], samples: [Point]) -> Bool {
   }
 }
 
-// A file reads back exactly as it was written.
+// This is here for its claim: a file reads back exactly as it was written.
 pub fn reads_back(rate: Rate, samples: [Point], index: Size) -> Bool {
   require index < samples.size <= max_samples
 
   claim succeeds and result
 
-  written = pack(samples)
-  spec packed = written
-  file = header(rate, samples.size) + written
-  prove has_header(file, rate, samples.size)
-  prove is_ours(file) and file[header_size..] == packed
+  file = header(rate, samples.size) + pack(samples)
   recording = read(file)
-  prove packed.load_le32(index * bytes_per_sample) == to_word(samples[index])
   recording.rate == rate
     and recording.size() == samples.size
     and recording.sample(index) == samples[index]

@@ -41,11 +41,13 @@ SoundOptions is cli.Cli { message as "-m --message TEXT", out as "-o --out FILE"
 data ShowOptions {
   still: Bool,  // print one picture of the whole sound, as happens when there's no terminal
   speed: player.Speed = 1.0,  // try 0.005 to follow the beam
-  fade: player.Fade = 150ms,  // how long the trace takes to lose half of its brightness
+  fade: player.Fade = default_fade,  // how long the trace takes to lose half of its brightness
   rows: display.Rows?,  // the screen's height in lines, if it isn't to fit the terminal
 }
 
 ShowOptions is cli.Cli
+
+const default_fade = 150ms
 
 // The screen's height when there's no terminal to fit.
 const default_rows = 32
@@ -124,6 +126,10 @@ fn write_sound(file: cli.FileOrDash?, options: SoundOptions) fails Failure {
   }
 
   io.print_error(summary(rendered))
+  if rendered.loop_seconds() > default_fade.float_seconds() {
+    fade = (3.0 * rendered.loop_seconds()).to_fixed(1)
+    io.print_error("a loop outlasts the glow, so show it with --still or --fade {fade}s")
+  }
 }
 
 fn show(file: cli.FileOrDash, options: ShowOptions) fails Failure {

@@ -29,6 +29,16 @@ test "a drawing becomes a sound, from a file or a pipe" with scenarios {
   })
 }
 
+test "a slow loop comes with advice on how to see all of it" with scenarios {
+  with_tool(() => {
+    expect run_command("sound kite -o a.wav --length 1ms --rate 1000 --refresh 2").stderr.lines()
+      == [
+        "5 strokes and 1 jump, in 1 loop of 500 samples (500.0 ms)",
+        "a loop outlasts the glow, so show it with --still or --fade 1.5s",
+      ]
+  })
+}
+
 test "a sound that can't be made is refused, and nothing is written" with scenarios {
   with_tool(() => {
     expect run_command("sound none -o a.wav") == refusal(1, "none: no such file or folder")

@@ -24,6 +24,12 @@ expect_text err '5 strokes and 1 jump, in 50 loops'
 
 "$PROGRAM" sound - -o - --length 1s < kite.txt 2> err | cmp - kite.wav
 
+"$PROGRAM" draw --message 'Ada ♥ Bo' --seed 13 > card.txt
+"$PROGRAM" sound card.txt -o - 2> err | "$PROGRAM" show - > from-drawing
+"$PROGRAM" sound --message 'Ada ♥ Bo' --seed 13 -o - 2> err | "$PROGRAM" show - > made-up
+cmp from-drawing made-up
+expect_text made-up '⡇'
+
 expect_exit 1 "$PROGRAM" sound missing -o missing.wav
 expect_text err 'no such file or folder'
 

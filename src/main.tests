@@ -18,13 +18,13 @@ fn refusal(exit_code: Int, message: Str) -> CommandResult {
 
 test "a drawing becomes a sound, from a file or a pipe" with scenarios {
   with_tool(() => {
-    expect run_command("sound kite -o a.wav --length 40ms")
+    expect run_command("sound kite -o a.wav --length 0.04s")
       == CommandResult { stderr: "5 strokes and 1 jump, in 2 loops of 1,920 samples (20.0 ms)\n" }
 
     file = read_file_bytes("a.wav") else []
     expect wav.read(file).rate == 96_000 and wav.read(file).size() == 3840
 
-    expect run_command("sound - -o b.wav --length 40ms", input: kite).exit_code == 0
+    expect run_command("sound - -o b.wav --length 0.04s", input: kite).exit_code == 0
     expect read_file_bytes("b.wav") == file
   })
 }
@@ -64,7 +64,7 @@ test "whatever fails, the sound file is whole or absent" with scenarios {
 
 test "a sound is shown as a still picture when there's no terminal" with scenarios {
   with_tool(() => {
-    expect run_command("sound kite -o a.wav --length 40ms").exit_code == 0
+    expect run_command("sound kite -o a.wav --length 0.04s").exit_code == 0
     picture = """
       ╭────────╮
       │ ⢀⡠⠔⠢⢄⡀ │

@@ -33,7 +33,8 @@ type Word = List<Glyph>
 data Line { glyphs: List<Glyph>, base: F64 }
 
 pub fn write(message: Str) -> List<Curve> fails Unwritable {
-  words = message.words().map(word => word.char_list()
+  // Keyboards add an invisible character after a heart, to ask for it in color.
+  words = message.replace("\u{fe0f}", "").words().map(word => word.char_list()
     .map(char => { font.glyph(char) else fail Unwritable.no_glyph(char) }))
 
   // The scale is the size of one of the font's units.

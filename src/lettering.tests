@@ -19,3 +19,5 @@ test "a message that can't be written is refused" {
   expect write("L".repeat(42)).size == 42
   expect write("L ".repeat(2000)) fails :too_long
 }
+
+test "the heart emoji is the font's heart" { expect write("❤\u{fe0f}") == write("♥") }

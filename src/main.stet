@@ -115,6 +115,10 @@ fn choose_drawing(named: cli.FileOrDash?, options: SoundOptions) -> Drawing fail
 }
 
 fn write_sound(file: cli.FileOrDash?, options: SoundOptions) fails Failure {
+  if options.out.path() is none and Terminal.is_terminal(:output) {
+    fail :bad_input("a WAV file would garble the terminal, so name a file or use a pipe")
+  }
+
   picture = choose_drawing(file, options)
   timing = Timing { rate: options.rate, refresh: options.refresh, length: options.length }
   rendered = sound.render(picture, timing) catch _ {
@@ -135,7 +139,10 @@ fn write_sound(file: cli.FileOrDash?, options: SoundOptions) fails Failure {
 fn show(file: cli.FileOrDash, options: ShowOptions) fails Failure {
   bytes = read_input(file)
   recording = wav.read(bytes) catch e { fail :bad_input("{file.text()}: {e.message}") }
-  if not options.still {
+
+  // A live show needs the keyboard, which it can't have while other input is waiting to be read.
+  has_keyboard = file.path() is none or Terminal.is_terminal(:input)
+  if has_keyboard and not options.still {
     knobs = player.Knobs { speed: options.speed, fade: options.fade, rows: options.rows }
     has_ended = player.play(recording, knobs) catch e {
       match e {

@@ -128,6 +128,28 @@ test "the screen follows the terminal's size, and a key quits" with scenarios {
   })
 }
 
+test "a sound from a pipe is shown live, and other piped input means a still" with scenarios {
+  with_tool(() => {
+    expect run_command("sound kite -o a.wav --length 1s --rate 24000").exit_code == 0
+    file = read_file_bytes("a.wav") else []
+    live = start_command("show -", piped_input: file, has_terminal: true)
+    expect live.wait_for_exit(0.2s) is none and lit_cells(live) > 40
+
+    live.type_text("q")
+    expect live.wait_for_exit(0.1s) == 0
+
+    still = start_command("show a.wav", piped_input: "q".bytes, has_terminal: true)
+    expect still.wait_for_exit(0.1s) == 0 and lit_cells(still) > 40
+  })
+}
+
+test "a sound isn't written to a terminal" with scenarios {
+  with_tool(() => {
+    expect run_command("sound kite -o -", has_terminal: true)
+      == refusal(1, "a WAV file would garble the terminal, so name a file or use a pipe")
+  })
+}
+
 test "a knob that's out of range is refused" with scenarios {
   with_tool(() => {
     for option in ["--speed 0", "--speed -1", "--speed inf", "--fade 0s", "--rows 1"] {

@@ -7,7 +7,7 @@
   at most 1% of extra light between them.
 - **Is a stroke that's listed twice one stroke or two?** Here it's one, in either direction, so the
   wall between two squares is no brighter than the rest. Strokes that only partly overlap are
-  separate, and are brighter where they do.
+  separate, and get twice the light where they do.
 
 ## Rules that must always hold
 1. Each loop traces every stroke of my drawing exactly once.
@@ -17,3 +17,27 @@
 5. The sound file reads back exactly as it was written.
 6. A damaged drawing or sound file is refused with a reason, and never crashes the command.
 7. A few thousand strokes and a minute of sound take seconds.
+
+## Other rules
+- Strokes meet only where they share an end point. Strokes that cross are separate pieces.
+- A point that's repeated in a path is ignored. A path with no two different points is refused, and
+  so is a drawing with no strokes.
+- A drawing is magnified by a whole number, so that nothing is rounded. It fills at least half of
+  the screen's width or height.
+- Samples are never more than 1/128 of the screen apart along a stroke. A drawing that's too long
+  for that at `--refresh` gets a slower loop, and `sound` reports how slow on standard error.
+- A sound is a whole number of loops, and at least as long as `--length`. One that would be over a
+  WAV file's 4 GB is refused.
+- The sound file is saved whole or not at all, and never over the drawing that it's made from. It
+  isn't written to a terminal.
+- A message is drawn in capitals, and broken only at spaces. One that doesn't fit, or has a
+  character that the font lacks, is refused. With no `--seed`, the card is random and its seed is
+  reported.
+- `show` takes any 16-bit stereo PCM WAV file, and holds all of it in memory. It plays no audio.
+- `show` plays the sound once, and then prints a still picture, unless the viewer quit. With no
+  terminal, or with standard input redirected to something other than the sound, it prints only
+  that picture. In a pipe it's 32 lines high inside its border.
+- On the screen, brightness depends on the beam's speed alone, so crossings are no brighter. With
+  fewer than 256 colors, faint marks aren't shown.
+- The exit code is 1 for input that's refused, 2 for a command line that can't be read, and 3 if
+  the sound can't be saved or the terminal fails.

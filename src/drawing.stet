@@ -4,10 +4,12 @@
 // whole numbers from -32768 to 32767, with x to the right and y up. `#` starts a comment.
 //
 //     0,0 4,0 2,3 0,0  # a triangle
-import ./geometry { Bounds, Point, Stroke }
+import ./geometry { Bounds, Point, Stroke, is_same_line }
 
-// It has at least one stroke. No stroke is a single point, and none is there twice.
 pub type Drawing { pub readonly strokes: List<Stroke> } where strokes.size > 0
+  // Each stroke has its lesser end first, so none is a single point, or the reverse of another.
+  claim every stroke in @strokes { stroke.from < stroke.to }
+  claim @strokes.all_distinct(stroke => stroke)
 
 pub type Polyline = List<Point>
 
@@ -27,9 +29,25 @@ pub Unreadable is Shown {
 // Returns none if the paths have no strokes. A stroke that's repeated, in either direction, is kept
 // once, since it would otherwise be twice as bright as the others.
 pub fn Drawing.of(paths: [Polyline]) -> Drawing? {
+  // No stroke of the paths is lost, and none is made up.
+  claim every stroke: Stroke {
+    (result is some(drawing) and drawing.strokes.has(stroke))
+      == any path in paths { is_part_of(stroke, path) }
+  }
+
   var strokes = Set<Stroke>()
-  for path in paths {
+  for at, path in paths {
+    invariant every stroke: Stroke {
+      strokes.has(stroke) == any done in paths[..at] { is_part_of(stroke, done) }
+    }
+
+    spec earlier = strokes
     for i in 1..path.size {
+      invariant every stroke: Stroke {
+        strokes.has(stroke)
+          == (earlier.has(stroke) or is_part_of(stroke, path[..min(i, path.size)]))
+      }
+
       (a, b) = (path[i - 1], path[i])
       if a < b { strokes.add(Stroke { from: a, to: b }) }
       if b < a { strokes.add(Stroke { from: b, to: a }) }
@@ -38,6 +56,13 @@ pub fn Drawing.of(paths: [Polyline]) -> Drawing? {
 
   if strokes.is_empty() { return none }
   Drawing { strokes: strokes.keys() }
+}
+
+// Whether the stroke joins two neighboring points of the path, from the lesser to the greater.
+spec fn is_part_of(stroke: Stroke, path: [Point]) -> Bool {
+  stroke.from < stroke.to and any i in 1..path.size {
+    is_same_line(stroke, Stroke { from: path[i - 1], to: path[i] })
+  }
 }
 
 pub fn parse(text: [u8]) -> Drawing fails Unreadable {

@@ -17,6 +17,10 @@ pub data Stroke { from: Point, to: Point }
 
 pub fn Stroke.reversed(self) -> Stroke { Stroke { from: @to, to: @from } }
 
+pub spec fn is_same_line(a: Stroke, b: Stroke) -> Bool {
+  a == b or (a.from == b.to and a.to == b.from)
+}
+
 // Whether the point is within rounding error of the stroke: it's no further out than the stroke's
 // ends, and the stroke's line passes within half a unit of it on both axes at once.
 pub spec fn is_on(point: Point, stroke: Stroke) -> Bool {

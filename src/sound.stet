@@ -1,7 +1,7 @@
 // From a drawing to the bytes of a sound file: one loop of samples, repeated.
 import ./beam
 import ./drawing { Drawing }
-import ./geometry { Point, Stroke }
+import ./geometry { Point, Stroke, is_same_line }
 import ./tour
 import ./wav
 
@@ -49,8 +49,6 @@ pub fn Sound.write<E>(self, add: fn([u8]) fails E) {
   packed = wav.pack(@one_loop)
   for _ in 0..@loops { add(packed) }
 }
-
-spec fn is_same_line(a: Stroke, b: Stroke) -> Bool { a == b or (a.from == b.to and a.to == b.from) }
 
 spec fn are_same_lines(traced: [Stroke], drawn: [Stroke]) -> Bool {
   (every a in traced {

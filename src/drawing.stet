@@ -95,16 +95,50 @@ pub fn format(paths: [Polyline]) -> Text {
 // Centers the drawing, and magnifies it as far as the screen allows. The factor is a whole number,
 // so nothing is rounded, and strokes that met still meet.
 pub fn Drawing.fitted(self) -> Drawing {
-  var bounds = Bounds.of(@strokes[0].from)
-  for stroke in @strokes { bounds = bounds.including(stroke.from).including(stroke.to) }
+  claim any factor in 1..=0xffff { is_magnified(result.strokes, @strokes, factor) }
+  claim fills_half_of_the_screen(result.strokes)
+  claim never panics
 
+  bounds = bounds_of(@strokes)
   factor = 0xffff / max(bounds.width(), bounds.height())
-  Drawing {
-    strokes: @strokes.map(stroke => Stroke {
-      from: magnified(stroke.from, bounds, factor),
-      to: magnified(stroke.to, bounds, factor),
-    }),
+  prove 1 <= factor <= 0xffff
+  prove bounds.width() * factor <= 0xffff and bounds.height() * factor <= 0xffff
+  prove bounds.width() * factor >= 0x8000 or bounds.height() * factor >= 0x8000
+  strokes = @strokes.map(stroke => Stroke {
+    from: magnified(stroke.from, bounds, factor),
+    to: magnified(stroke.to, bounds, factor),
+  })
+
+  prove is_magnified(strokes, @strokes, factor)
+  Drawing { strokes }
+}
+
+// Returns the smallest rectangle that holds the strokes.
+fn bounds_of(strokes: [Stroke]) -> Bounds {
+  require strokes.size > 0
+
+  claim is_bounded_by(strokes, result)
+
+  var bounds = Bounds.of(strokes[0].from)
+  for at, stroke in strokes {
+    invariant if at == 0 {
+      bounds == Bounds.of(strokes[0].from)
+    } else {
+      is_bounded_by(strokes[..at], bounds)
+    }
+
+    bounds = bounds.including(stroke.from).including(stroke.to)
   }
+
+  bounds
+}
+
+spec fn is_bounded_by(strokes: [Stroke], bounds: Bounds) -> Bool {
+  (every stroke in strokes { bounds.has(stroke.from) and bounds.has(stroke.to) })
+    and has_end(strokes, end => end.x == bounds.low.x)
+    and has_end(strokes, end => end.x == bounds.high.x)
+    and has_end(strokes, end => end.y == bounds.low.y)
+    and has_end(strokes, end => end.y == bounds.high.y)
 }
 
 fn magnified(point: Point, bounds: Bounds, factor: Int) -> Point {
@@ -112,4 +146,27 @@ fn magnified(point: Point, bounds: Bounds, factor: Int) -> Point {
     x: i16((Int(point.x) - bounds.low.x) * factor - (bounds.width() * factor + 1) / 2),
     y: i16((Int(point.y) - bounds.low.y) * factor - (bounds.height() * factor + 1) / 2),
   }
+}
+
+// The strokes are the same ones, in the same order, and each end is `factor` times as far from the
+// first as it was.
+spec fn is_magnified(after: [Stroke], before: [Stroke], factor: Int) -> Bool {
+  after.size == before.size and every i in 0..before.size {
+    is_scaled(after[0].from, after[i].from, before[0].from, before[i].from, factor)
+      and is_scaled(after[0].from, after[i].to, before[0].from, before[i].to, factor)
+  }
+}
+
+spec fn is_scaled(a: Point, b: Point, old_a: Point, old_b: Point, factor: Int) -> Bool {
+  b.x - a.x == (old_b.x - old_a.x) * factor and b.y - a.y == (old_b.y - old_a.y) * factor
+}
+
+spec fn has_end(strokes: [Stroke], is_wanted: fn(Point) -> Bool) -> Bool {
+  any stroke in strokes { is_wanted(stroke.from) or is_wanted(stroke.to) }
+}
+
+// The strokes reach a quarter of the screen to each side of its middle, across or up and down.
+spec fn fills_half_of_the_screen(strokes: [Stroke]) -> Bool {
+  (has_end(strokes, end => end.x <= -16_384) and has_end(strokes, end => end.x >= 16_384))
+    or (has_end(strokes, end => end.y <= -16_384) and has_end(strokes, end => end.y >= 16_384))
 }

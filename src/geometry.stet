@@ -44,6 +44,10 @@ pub fn Bounds.including(self, point: Point) -> Bounds {
   }
 }
 
+pub spec fn Bounds.has(self, point: Point) -> Bool {
+  @low.x <= point.x <= @high.x and @low.y <= point.y <= @high.y
+}
+
 pub fn Bounds.width(self) -> Int { Int(@high.x) - @low.x }
 pub fn Bounds.height(self) -> Int { Int(@high.y) - @low.y }
 

@@ -1,7 +1,7 @@
 // The beam's route for one loop: an Eulerian tour of a drawing's strokes and the jumps between
 // them.
 import ./drawing { Drawing }
-import ./geometry { Stroke }
+import ./geometry { Stroke, is_same_line }
 import ./network { Network }
 
 // One straight move of the beam. It traces the stroke with this index, or it's a jump.
@@ -20,6 +20,7 @@ pub fn plan(drawing: Drawing) -> Tour {
 
 // Returns the strokes in the order and direction in which the beam traces them.
 pub fn Tour.traced_strokes(self) -> List<Stroke> {
+  claim result == traced_lines(@legs)
   claim every line in result {
     any leg in @legs { leg.stroke is not none and leg.line == line }
   }
@@ -31,8 +32,13 @@ pub fn Tour.traced_strokes(self) -> List<Stroke> {
   @legs.filter(leg => leg.stroke is not none).map(leg => leg.line)
 }
 
+// The lines of the legs that aren't jumps, in order.
+pub spec fn traced_lines(legs: [Leg]) -> [Stroke] {
+  legs.filter(leg => leg.stroke is not none).map(leg => leg.line)
+}
+
 // Each leg starts where the one before it ended, and the last ends where the first began.
-spec fn is_closed_walk(legs: [Leg]) -> Bool {
+pub spec fn is_closed_walk(legs: [Leg]) -> Bool {
   legs.size > 0
     and legs[legs.size - 1].line.to == legs[0].line.from
     and every i in 1..legs.size { legs[i - 1].line.to == legs[i].line.from }
@@ -49,6 +55,33 @@ spec fn is_faithful(leg: Leg, strokes: [Stroke]) -> Bool {
   index = leg.stroke else return true
   stroke = strokes.get(index) else return false
   leg.line == stroke or (leg.line.from == stroke.to and leg.line.to == stroke.from)
+}
+
+// `traces_each_once` goes by the legs' labels. This goes by where the beam is: no stroke is drawn
+// twice, whether in the same direction or there and back, and none is left out.
+pub spec fn lights_each_once(traced: [Stroke], drawn: [Stroke]) -> Bool {
+  every stroke in drawn { traced.count(line => is_same_line(line, stroke)) == 1 }
+}
+
+pub proof fn no_stroke_is_lit_twice(legs: [Leg], drawing: Drawing) {
+  require traces_each_once(legs, drawing.strokes)
+
+  claim lights_each_once(traced_lines(legs), drawing.strokes)
+
+  prove every index, stroke in drawing.strokes {
+    traced_lines(legs).count(line => is_same_line(line, stroke)) == 1
+  } by {
+    lit_as_labeled(legs, drawing, index)
+  }
+}
+
+// A drawing's strokes all differ, so a traced leg lies on one only if it has that one's label.
+proof fn lit_as_labeled(legs: [Leg], drawing: Drawing, index: Int) {
+  require 0 <= index < drawing.strokes.size
+  require every leg in legs { is_faithful(leg, drawing.strokes) }
+
+  claim traced_lines(legs).count(line => is_same_line(line, drawing.strokes[index]))
+    == legs.count(leg => leg.stroke is some(it) and it == index)
 }
 
 fn is_tour(legs: [Leg], strokes: [Stroke]) -> Bool {

@@ -3,6 +3,8 @@
 // The strokes are laid end to end, and the samples are spread evenly over that whole length, so the
 // spacing carries on around corners. A jump gets no samples: the beam crosses it between the last
 // sample before it and the first after it, which is as quick as a sound can make it.
+part proofs/beam
+
 import ./geometry { Point, Stroke, is_on }
 
 // Distances along strokes are fixed-point numbers, counted in ticks.
@@ -24,6 +26,7 @@ pub type SampleCount = Int where 1 <= it <= 1 << 30
 pub fn sample_loop(strokes: [Stroke], wanted: SampleCount, most: SampleCount) -> List<Point>? {
   require strokes.size > 0
 
+  claim (result is none) == (count_for(strokes, wanted) > most)
   claim if result is some(samples) { follows(samples, strokes) }
 
   lengths = strokes.map(stroke => length_of(stroke))
@@ -33,6 +36,10 @@ pub fn sample_loop(strokes: [Stroke], wanted: SampleCount, most: SampleCount) ->
   spans: List<Ticks> = lengths.map(length => max(length, step))
   total = spans.sum(span => Int(span))
   count = max(wanted, total.ceil_div(step))
+  prove lengths == lengths_of(strokes) and step == step_for(strokes, wanted)
+  prove spans == spans_for(strokes, wanted)
+  prove total == spans_for(strokes, wanted).sum()
+  prove count == count_for(strokes, wanted)
   if count > most { return none }
 
   var ruler = Ruler { whole: total / count, remainder: total % count, count }
@@ -58,17 +65,81 @@ pub spec fn follows(samples: [Point], strokes: [Stroke]) -> Bool {
     }
 }
 
+// A loop has the wanted number of samples, or else the fewest that are at most a step apart.
+pub spec fn count_for(strokes: [Stroke], wanted: SampleCount) -> Int {
+  max(wanted, spans_for(strokes, wanted).sum().ceil_div(step_for(strokes, wanted)))
+}
+
+// How much of the loop each stroke takes up, in ticks.
+pub spec fn spans_for(strokes: [Stroke], wanted: SampleCount) -> [Int] {
+  lengths_of(strokes).map(length => max(length, step_for(strokes, wanted)))
+}
+
+spec fn lengths_of(strokes: [Stroke]) -> [Int] { strokes.map(stroke => Int(length_of(stroke))) }
+
+spec fn step_for(strokes: [Stroke], wanted: SampleCount) -> Int {
+  lengths = lengths_of(strokes)
+  widest_allowed(lengths, min(lengths.sum().ceil_div(wanted), widest_step))
+}
+
+// The plain version of `choose_step`, which tries every step from the limit down.
+spec fn widest_allowed(lengths: [Int], limit: Int) -> Int {
+  claim 1 <= result <= max(limit, 1)
+
+  if limit <= 1 { return 1 }
+  if is_allowed(lengths, limit) { limit } else { widest_allowed(lengths, limit - 1) }
+}
+
+spec fn is_allowed(lengths: [Int], step: Int) -> Bool {
+  lengths.sum(length => max(step - length, 0)) * padding_parts <= lengths.sum()
+}
+
+// Whatever the step, the picture is neither coarse nor uneven, and isn't slowed without cause.
+pub proof fn spacing_is_fair(strokes: [Stroke], wanted: SampleCount) {
+  require strokes.size > 0
+
+  spec lengths = lengths_of(strokes)
+  spec spans = spans_for(strokes, wanted)
+  spec count = count_for(strokes, wanted)
+
+  // Samples are at most 512 units apart.
+  claim spans.sum() <= count * 512 * ticks_per_unit
+
+  // No stroke is shrunk, and stretching the short ones adds at most 1% to the loop.
+  claim every i in 0..strokes.size { spans[i] >= lengths[i] }
+  claim 100 * spans.sum() <= 101 * lengths.sum()
+
+  // If the wanted samples are close enough together, and no stroke can fall between two of them,
+  // the loop has just that many.
+  claim if lengths.sum() <= wanted * 512 * ticks_per_unit
+      and every length in lengths { length * wanted >= lengths.sum() } {
+    count == wanted
+  }
+
+  stretching_adds_padding(lengths, step_for(strokes, wanted))
+}
+
 // Returns the first whole number of ticks that's above the exact length, so it's never 0.
 fn length_of(stroke: Stroke) -> Ticks {
+  spec dx = (stroke.to.x - stroke.from.x) * ticks_per_unit
+  spec dy = (stroke.to.y - stroke.from.y) * ticks_per_unit
+  claim (result - 1) * (result - 1) <= dx * dx + dy * dy < result * result
+
   (stroke.from.squared_distance(stroke.to) * ticks_per_unit * ticks_per_unit).isqrt() + 1
 }
 
 // Returns the step that gives the wanted number of samples, unless the picture needs a shorter one.
 fn choose_step(lengths: [Ticks], wanted: SampleCount) -> Ticks {
+  spec limit = min(lengths.sum().ceil_div(wanted), widest_step)
+  claim result == widest_allowed(lengths, limit)
+
   total = lengths.sum(length => Int(length))
   var fine: Ticks = 1, too_wide = min(total.ceil_div(wanted), widest_step) + 1
   while too_wide - fine > 1 {
+    invariant fine <= widest_allowed(lengths, limit) < max(too_wide, 2) and too_wide <= limit + 1
+
     step = (fine + too_wide) / 2
+    proof narrower_steps_are_allowed(lengths, limit, step)
     padding = lengths.sum(length => max(step - length, 0))
     if padding <= total / padding_parts { fine = step } else { too_wide = step }
   }

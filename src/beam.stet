@@ -27,6 +27,11 @@ pub fn sample_loop(strokes: [Stroke], wanted: SampleCount, most: SampleCount) ->
   require strokes.size > 0
 
   claim (result is none) == (count_for(strokes, wanted) > most)
+  claim if result is some(samples) { samples.size == count_for(strokes, wanted) }
+  claim if result is some(samples) {
+    is_evenly_spaced(samples, strokes, spans_for(strokes, wanted))
+  }
+
   claim if result is some(samples) { follows(samples, strokes) }
 
   lengths = strokes.map(stroke => length_of(stroke))
@@ -48,11 +53,57 @@ pub fn sample_loop(strokes: [Stroke], wanted: SampleCount, most: SampleCount) ->
   for i, stroke in strokes {
     // The next mark is less than a step away, and no span is shorter, so no stroke is passed over.
     invariant ruler.offset < step and ruler.longest_step() <= step
+    invariant ruler.count == count and ruler.total() == total
+    invariant ruler.start_after(samples.size) == spans[..i].sum() and ruler.has_made(samples.size)
+    invariant samples.size == 0 or mark_at(samples.size - 1, count, total) < spans[..i].sum()
+    invariant every k, sample in samples { is_at(sample, mark_at(k, count, total), strokes, spans) }
+    invariant every sample in samples {
+      any line in strokes { is_on(sample, line) }
+    }
 
+    invariant every line in strokes[..i] {
+      any sample in samples { is_on(sample, line) }
+    }
+
+    spec made = samples.size
     ruler.mark(stroke, spans[i], edit samples)
+    prove every k in made..samples.size {
+      is_part_way(samples[k], strokes[i], mark_at(k, count, total) - spans[..i].sum(), spans[i])
+    }
   }
 
+  proof last_mark(samples.size, count, total)
   samples
+}
+
+// With the strokes laid end to end in their order, sample k is k equal shares of the way along
+// them. So the beam goes through each stroke once, from its start to its end, and one more share
+// after the last sample brings it round to the first.
+pub spec fn is_evenly_spaced(samples: [Point], strokes: [Stroke], spans: [Int]) -> Bool {
+  every k, sample in samples {
+    is_at(sample, mark_at(k, samples.size, spans.sum()), strokes, spans)
+  }
+}
+
+// How far along the loop sample k belongs, rounded down to a tick.
+spec fn mark_at(k: Int, count: Int, total: Int) -> Int {
+  if count > 0 { k * total / count } else { 0 }
+}
+
+// Whether the sample is this far along the strokes, when they're laid end to end.
+spec fn is_at(sample: Point, distance: Int, strokes: [Stroke], spans: [Int]) -> Bool {
+  spans.size == strokes.size and any i in 0..strokes.size {
+    is_part_way(sample, strokes[i], distance - spans[..i].sum(), spans[i])
+  }
+}
+
+// Whether the sample is within half a unit, on each axis, of the point that's `offset / span` of
+// the way along the stroke.
+spec fn is_part_way(sample: Point, stroke: Stroke, offset: Int, span: Int) -> Bool {
+  (from, to) = (stroke.from, stroke.to)
+  0 <= offset < span
+    and -span <= 2 * ((sample.x - from.x) * span - (to.x - from.x) * offset) <= span
+    and -span <= 2 * ((sample.y - from.y) * span - (to.y - from.y) * offset) <= span
 }
 
 // No sample is off the strokes, and no stroke is without a sample.
@@ -162,15 +213,37 @@ spec fn Ruler.longest_step(self) -> Int {
   if @remainder == 0 { @whole } else { @whole + 1 }
 }
 
+spec fn Ruler.total(self) -> Int { @whole * @count + @remainder }
+
+// Whether the carry is what's left over after this many marks.
+spec fn Ruler.has_made(self, marks: Int) -> Bool {
+  mark_at(marks, @count, @total()) * @count + @carry == marks * @total()
+}
+
+// How far along the loop the current stroke starts, given how many marks have been made.
+spec fn Ruler.start_after(self, marks: Int) -> Int { mark_at(marks, @count, @total()) - @offset }
+
 // Adds the samples that fall on a stroke, and moves on to the next one.
 fn Ruler.mark(edit self, stroke: Stroke, span: Ticks, edit samples: List<Point>) {
-  proved require @offset < span
+  proved require @offset < span and @has_made(samples.size)
 
+  spec start = (old self).start_after(old samples.size)
+  claim @count == old @count and @total() == old @total()
+  claim @has_made(samples.size) and @start_after(samples.size) == start + span
   claim @offset < @longest_step() and @longest_step() == old @longest_step()
   claim samples.size > old samples.size and samples[..old samples.size] == old samples
   claim every i in old samples.size..samples.size { is_on(samples[i], stroke) }
+  claim every k in old samples.size..samples.size {
+    is_part_way(samples[k], stroke, mark_at(k, @count, @total()) - start, span)
+  }
 
   while @offset < span {
+    invariant @has_made(samples.size) and @start_after(samples.size) == start
+    invariant every k in old samples.size..samples.size {
+      is_part_way(samples[k], stroke, mark_at(k, @count, @total()) - start, span)
+    }
+
+    proof next_mark(self, samples.size)
     samples.push(point_along(stroke, @offset, span))
     carried = @carry + @remainder
     @offset += if carried < @count { @whole } else { @whole + 1 }
@@ -184,7 +257,7 @@ fn Ruler.mark(edit self, stroke: Stroke, span: Ticks, edit samples: List<Point>)
 fn point_along(stroke: Stroke, offset: Size, span: Ticks) -> Point {
   require offset < span
 
-  claim is_on(result, stroke)
+  claim is_on(result, stroke) and is_part_way(result, stroke, offset, span)
 
   (from, to) = (stroke.from, stroke.to)
   (x, y) = (between(from.x, to.x, offset, span), between(from.y, to.y, offset, span))

@@ -2,9 +2,11 @@
 
 ## Open questions
 - **What about a stroke that's shorter than the distance between two samples?** It can't both be
-  traced and get only its share of the light. Here tracing wins: it gets one sample. To keep the
-  picture even, the samples move closer together, and the loop slows down, until such strokes take
-  at most 1% of extra light between them.
+  traced and get only its share of the light. Here tracing wins: it's stretched to take up one step
+  of the loop, and gets one or two samples, never more. The second fits if the first is close to
+  the stroke's start, since the samples can be slightly less than a step apart. To keep the
+  picture even, the samples move closer together, and the loop slows down, until the stretching adds
+  at most 1% to the loop's length.
 - **Is a stroke that's listed twice one stroke or two?** Here it's one, in either direction, so the
   wall between two squares is no brighter than the rest. Strokes that only partly overlap are
   separate, and get twice the light where they do.
@@ -24,8 +26,11 @@
   so is a drawing with no strokes.
 - A drawing is magnified by a whole number, so that nothing is rounded. It fills at least half of
   the screen's width or height.
-- Samples are never more than 1/128 of the screen apart along a stroke. A drawing that's too long
-  for that at `--refresh` gets a slower loop, and `sound` reports how slow on standard error.
+- Each stroke gets its share of a loop's samples, rounded up or down. A stretched stroke's share is
+  that of a step.
+- Before they're rounded, samples are never more than 1/128 of the screen apart along a stroke. A
+  drawing that's too long for that at `--refresh` gets a slower loop, and `sound` reports how slow
+  on standard error.
 - A sound is a whole number of loops, and at least as long as `--length`. One that would be over a
   WAV file's 4 GB is refused.
 - The sound file is saved whole or not at all, and never over the drawing that it's made from. It

@@ -170,6 +170,34 @@ pub proof fn spacing_is_fair(strokes: [Stroke], wanted: SampleCount) {
   stretching_adds_padding(lengths, step_for(strokes, wanted))
 }
 
+// No stroke is dark, and none is brighter or dimmer than the others by a whole sample.
+pub proof fn light_is_shared_fairly(strokes: [Stroke], wanted: SampleCount, i: Int) {
+  require 0 <= i < strokes.size
+
+  spec spans = spans_for(strokes, wanted)
+  spec total = spans.sum()
+  spec count = count_for(strokes, wanted)
+  spec lit = marks_between(spans[..i].sum(), spans[..i + 1].sum(), count, total)
+
+  // Its share is `count * spans[i] / total`.
+  claim (lit - 1) * total < count * spans[i] < (lit + 1) * total
+  claim lit >= 1
+
+  // A stroke that's shorter than the spacing is stretched to a step. The spacing can be a little
+  // less than that, so a second sample may fit.
+  claim if length_of(strokes[i]) * count < total { lit <= 2 }
+
+  prove every span in spans { span >= 1 }
+  prove 0 <= spans[..i].sum() and spans[..i + 1].sum() == spans[..i].sum() + spans[i] <= total
+  marks_match_share(spans[..i].sum(), spans[..i + 1].sum(), count, total)
+  spacing_is_near_step(strokes, wanted)
+}
+
+// How many of a loop's samples belong in start..end, by `is_evenly_spaced`.
+spec fn marks_between(start: Int, end: Int, count: Int, total: Int) -> Int {
+  range_list(0, count).count(k => start <= mark_at(k, count, total) < end)
+}
+
 // Returns the first whole number of ticks that's above the exact length, so it's never 0.
 fn length_of(stroke: Stroke) -> Ticks {
   spec dx = (stroke.to.x - stroke.from.x) * ticks_per_unit

@@ -27,6 +27,12 @@ test "one speck gets a sample, and hardly lengthens the loop" {
   expect samples.size == 201 and samples.count(sample => sample.y == 900) == 1
 }
 
+test "a speck gets a second sample if its first is at its very start" {
+  (line, speck) = (stroke(-30_000, 0, 30_000, 0), stroke(0, 9000, 1, 9000))
+  expect samples_for([speck, line], 1920).count(sample => sample.y == 9000) == 2
+  expect samples_for([line, speck], 1920).count(sample => sample.y == 9000) == 1
+}
+
 test "a line that's cut into tiny strokes is as bright as a whole one" {
   pieces = List.filled_by(1000, i => stroke(10 * i, 0, 10 * i + 10, 0))
   samples = samples_for(pieces + [stroke(0, 900, 10_000, 900)], 100)
@@ -121,5 +127,6 @@ test "each stroke gets its share of the samples, whatever the mix of lengths" (
 
     // Short strokes may take 1% of the light, and a unit's length is off by up to 1/256.
     expect count >= 1 and share * 0.985 - 1.0 < F64(count) < share * 1.005 + 2.0
+    expect share >= 1.0 or count <= 2
   }
 }

@@ -33,3 +33,56 @@ proof fn last_mark(marks: Int, count: Int, total: Int) {
 
   claim marks == count
 }
+
+proof fn marks_match_share(start: Int, end: Int, count: Int, total: Int) {
+  require 0 <= start <= end <= total and total > 0 and count > 0
+
+  spec marks = marks_between(start, end, count, total)
+  claim (marks - 1) * total < count * (end - start) < (marks + 1) * total
+
+  spec first = (start * count).ceil_div(total)
+  spec last = (end * count).ceil_div(total)
+  prove 0 <= first <= last <= count
+  prove every k in 0..count {
+    (start <= mark_at(k, count, total) < end) == (first <= k < last)
+  } by {
+    mark_is_past(k, start, count, total)
+    mark_is_past(k, end, count, total)
+  }
+
+  count_same(
+    range_list(0, count),
+    k => start <= mark_at(k, count, total) < end,
+    k => first <= k < last,
+  )
+  count_in_range(first, last, count)
+  prove marks == last - first
+}
+
+proof fn mark_is_past(k: Int, distance: Int, count: Int, total: Int) {
+  require k >= 0 and distance >= 0 and total > 0 and count > 0
+
+  claim (mark_at(k, count, total) >= distance) == (k >= (distance * count).ceil_div(total))
+}
+
+proof fn count_in_range(first: Int, last: Int, count: Int) {
+  require 0 <= first <= last and count >= 0
+
+  claim range_list(0, count).count(k => first <= k < last) == min(last, count) - min(first, count)
+}
+
+// The spacing, which is `total / count`, is between half a step and a step. The one exception is a
+// step of one tick, which no stroke is shorter than.
+proof fn spacing_is_near_step(strokes: [Stroke], wanted: SampleCount) {
+  require strokes.size > 0
+
+  spec step = step_for(strokes, wanted)
+  spec total = spans_for(strokes, wanted).sum()
+  spec count = count_for(strokes, wanted)
+  claim total <= count * step
+  claim step == 1 or count * step <= 2 * total
+
+  stretching_adds_padding(lengths_of(strokes), step)
+  prove total >= step and total >= lengths_of(strokes).sum()
+  prove step == 1 or (step - 1) * wanted < total
+}

@@ -22,22 +22,62 @@ pub type Sound {
 pub data TooLong {}
 
 pub fn render(drawing: Drawing, timing: Timing) -> Sound fails TooLong {
-  claim if succeeds { beam.follows(result.one_loop, drawing.fitted().strokes) }
+  spec drawn = drawing.fitted().strokes
+  spec legs = tour.plan(drawing.fitted()).legs
+  spec traced = tour.traced_lines(legs)
+  spec spans = beam.spans_for(traced, timing.wanted_samples())
+  spec count = beam.count_for(traced, timing.wanted_samples())
+
+  // The loop goes once round a closed tour, at an even pace, and lights each stroke once.
+  claim tour.is_closed_walk(legs) and tour.lights_each_once(traced, drawn)
+  claim if succeeds { result.one_loop.size == count }
+  claim if succeeds { beam.is_evenly_spaced(result.one_loop, traced, spans) }
+  claim if succeeds { beam.follows(result.one_loop, drawn) }
+
+  // It's repeated just often enough, and is refused only if a WAV file can't hold that.
+  claim if succeeds {
+    result.rate == timing.rate and result.loops == timing.fewest_loops(count)
+  }
+
+  claim fails == (timing.fewest_loops(count) * count > wav.max_samples)
 
   fitted = drawing.fitted()
   route = tour.plan(fitted)
   strokes = route.traced_strokes()
-  wanted = timing.rate.ceil_div(timing.refresh)
-  one_loop = beam.sample_loop(strokes, wanted, wav.max_samples) else fail TooLong {}
+  proof tour.no_stroke_is_lit_twice(route.legs, fitted)
   proof same_strokes(route.legs, strokes, fitted.strokes)
+  prove strokes == traced and fitted.strokes == drawn
 
-  // The sound ends where a loop does, so a player that repeats it doesn't break the picture.
-  least = timing.length.micros().mul_div(timing.rate, 1_000_000, :ceiling) else fail TooLong {}
-  loops = least.ceil_div(one_loop.size)
-  if loops > wav.max_samples / one_loop.size { fail TooLong {} }
-
+  one_loop = beam.sample_loop(strokes, timing.wanted_samples(), wav.max_samples)
+    else fail TooLong {}
+  loops = timing.loops_of(one_loop.size) else fail TooLong {}
   jump_count = route.legs.size - strokes.size
   Sound { rate: timing.rate, one_loop, loops, stroke_count: strokes.size, jump_count }
+}
+
+// Returns the fewest samples that a loop can have without coming round too often.
+fn Timing.wanted_samples(self) -> beam.SampleCount {
+  claim (result - 1) * @refresh < @rate <= result * @refresh
+
+  @rate.ceil_div(@refresh)
+}
+
+// Returns how often to repeat a loop, or none if a WAV file can't hold that. The sound ends where a
+// loop does, so a player that repeats it doesn't break the picture.
+fn Timing.loops_of(self, loop_size: beam.SampleCount) -> Size? {
+  claim (result is none) == (@fewest_loops(loop_size) * loop_size > wav.max_samples)
+  claim if result is some(loops) { loops == @fewest_loops(loop_size) }
+
+  least = try @length.micros().mul_div(@rate, 1_000_000, :ceiling)
+  loops = least.ceil_div(loop_size)
+  if loops > wav.max_samples / loop_size { none } else { loops }
+}
+
+// The fewest loops of this size that last for the whole length.
+spec fn Timing.fewest_loops(self, loop_size: Int) -> Int {
+  claim result >= 1
+
+  (@length.micros() * @rate).ceil_div(max(loop_size, 1) * 1_000_000)
 }
 
 pub fn Sound.size(self) -> Size { @one_loop.size * @loops }

@@ -5,6 +5,7 @@ import server/scenarios {
   CommandResult, HostProcess, start_command, check_all_or_nothing, read_file, read_file_bytes,
   run_command,
 }
+import ./helpers { Spread, scribble, wav_file }
 
 const kite = "0,0 2,3 0,4 -2,3 0,0 0,-2\n"
 
@@ -26,6 +27,20 @@ test "a drawing becomes a sound, from a file or a pipe" with scenarios {
 
     expect run_command("sound - -o b.wav --length 0.04s", input: kite).exit_code == 0
     expect read_file_bytes("b.wav") == file
+  })
+}
+
+// The claims stop at `render` and `Sound.write`, so this checks what main does around them.
+test "the saved file is the rendered loop, over and over" (seed: Int, spread: Spread)
+    with scenarios {
+  picture = scribble(seed, 4, spread)
+  text = drawing.format(picture.strokes.map(stroke => [stroke.from, stroke.to].list()))
+  rendered = sound.render(picture, Timing { rate: 8000, refresh: 9, length: 0.3s })
+  samples = List.filled(rendered.loops, rendered.one_loop).flat_map(one_loop => one_loop)
+  with_tool(() => {
+    command = "sound - -o a.wav --rate 8000 --refresh 9 --length 0.3s"
+    expect run_command(command, input: text).exit_code == 0
+    expect read_file_bytes("a.wav") == wav_file(samples, 8000)
   })
 }
 

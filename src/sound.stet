@@ -90,6 +90,64 @@ pub fn Sound.write<E>(self, add: fn([u8]) fails E) {
   for _ in 0..@loops { add(packed) }
 }
 
+// This is here for its claim: what `write` passes on reads back as whole loops and nothing else.
+pub fn Sound.reads_back(self, index: Size) -> Bool {
+  require index < @size()
+
+  claim succeeds and result
+
+  file = @file()
+  spec packed = wav.pack(@one_loop)
+  spec body = repeated(packed, @loops)
+  spec lap = index / @one_loop.size
+  spec at = index % @one_loop.size
+  prove body.size == 4 * @size() and file.size == 44 + body.size and file[44..] == body
+  prove lap < @loops and 4 * index == lap * packed.size + 4 * at
+  proof every_lap_is_the_same(packed, @loops, lap, 4 * at)
+  prove body[4 * index..4 * index + 4] == packed[4 * at..4 * at + 4]
+  prove body.load_le32(4 * index) == packed.load_le32(4 * at)
+  recording = wav.read(file)
+  prove recording.size() == @size()
+  recording.rate == @rate
+    and recording.size() == @one_loop.size * @loops
+    and recording.sample(index) == @one_loop[index % @one_loop.size]
+}
+
+// Returns the pieces that `write` passes on, joined together.
+fn Sound.file(self) -> List<u8> {
+  claim result == wav.header(@rate, @size()) + repeated(wav.pack(@one_loop), @loops)
+
+  spec header = wav.header(@rate, @size())
+  spec packed = wav.pack(@one_loop)
+  spec var pieces = 0
+  var file = List<u8>()
+  @write(piece => {
+    invariant pieces >= 0
+      and file == if pieces == 0 { [] } else { header + repeated(packed, pieces - 1) }
+
+    file.extend(piece)
+    spec pieces += 1
+  })
+
+  file
+}
+
+spec fn repeated(bytes: [u8], times: Int) -> [u8] {
+  claim result.size == bytes.size * max(times, 0)
+
+  if times <= 0 { [] } else { repeated(bytes, times - 1) + bytes }
+}
+
+proof fn every_lap_is_the_same(bytes: [u8], times: Int, lap: Int, at: Int) {
+  require 0 <= lap < times and 0 <= at and at + 4 <= bytes.size
+
+  spec start = lap * bytes.size + at
+  claim start + 4 <= repeated(bytes, times).size
+    and repeated(bytes, times)[start..start + 4] == bytes[at..at + 4]
+
+  if lap < times - 1 { every_lap_is_the_same(bytes, times - 1, lap, at) }
+}
+
 spec fn are_same_lines(traced: [Stroke], drawn: [Stroke]) -> Bool {
   (every a in traced {
     any b in drawn { is_same_line(a, b) }

@@ -1,11 +1,5 @@
 import ./helpers { Spread, scribble }
 
-fn Sound.file(self) -> List<u8> {
-  var file = List<u8>()
-  @write(piece => file.extend(piece))
-  file
-}
-
 fn square_sound(rate: wav.Rate, refresh: Int, length: Duration) -> Sound {
   render(drawing.parse("0,0 1,0 1,1 0,1 0,0"), Timing { rate, refresh, length })
 }

@@ -1,5 +1,6 @@
 #!/usr/bin/env python3
-"""Runs $PROGRAM on 5,000 strokes and a minute of sound, and checks the file with Python's reader."""
+"""Has $PROGRAM make a minute of sound from thousands of strokes, and judges the file in Python."""
+import collections
 import itertools
 import math
 import os
@@ -12,6 +13,7 @@ import wave
 PROGRAM = os.environ["PROGRAM"]
 CELL = 900  # Each stroke has a square of its own, so a sample's place says which stroke it's on.
 ROUNDING = math.sqrt(0.5)
+TICK = 1 / 256  # The program measures lengths and distances along strokes to this precision.
 
 
 def run(*arguments):
@@ -69,6 +71,98 @@ def check_separate_strokes():
             assert abs(math.dist(a, b) / step - 1) <= 0.01 + 2 * ROUNDING / step, "even spacing"
 
 
+def on_screen(strokes):
+    """Returns the strokes centered, and magnified by the largest whole number that fits."""
+    axes = list(zip(*itertools.chain(*strokes)))
+    factor = 65535 // max(max(axis) - min(axis) for axis in axes)
+    twice_middle = [min(axis) + max(axis) for axis in axes]
+
+    def moved(point):
+        return tuple((2 * at - twice) * factor // 2 for at, twice in zip(point, twice_middle))
+
+    return [(moved(a), moved(b)) for a, b in strokes]
+
+
+def strokes_under(samples, strokes):
+    """Returns the indexes of the strokes that each sample is on: one, or more at a junction."""
+    nearby = collections.defaultdict(list)
+    for index, stroke in enumerate(strokes):
+        columns, rows = (range(min(axis) // CELL, max(axis) // CELL + 1) for axis in zip(*stroke))
+        for cell in itertools.product(columns, rows):
+            nearby[cell].append(index)
+
+    found = [
+        [index for index in nearby[cell_of(sample)] if distance(sample, strokes[index]) <= ROUNDING]
+        for sample in samples
+    ]
+    assert all(found), "every sample is on a stroke"
+    return found
+
+
+def retrace(drawn):
+    """Works out the tour from the samples alone, checks its pace, and returns it.
+
+    Each stroke has to be long enough for two samples that aren't at a junction.
+    """
+    samples, strokes = one_loop(drawn), on_screen(drawn)
+    under = strokes_under(samples, strokes)
+    clear = [k for k in range(len(samples)) if len(under[k]) == 1]
+    visits = [(index, list(ks)) for index, ks in itertools.groupby(clear, lambda k: under[k][0])]
+    assert sorted(index for index, _ in visits) == list(range(len(strokes))), "each is traced once"
+
+    tour, marks, passed = [], [], 0
+    for index, ks in visits:
+        start, end = strokes[index]
+        if math.dist(start, samples[ks[0]]) > math.dist(start, samples[ks[-1]]):
+            start, end = end, start
+        tour.append((start, end))
+        marks += [(k, passed + math.dist(start, samples[k])) for k in ks]
+        passed += math.dist(start, end)
+
+    # The pace is the same around corners, across jumps, and from the last sample to the next loop.
+    step = passed / len(samples)
+    assert step <= 512
+    marks.append((marks[0][0] + len(samples), marks[0][1] + passed))
+    for (k, at), (next_k, next_at) in zip(marks, marks[1:]):
+        assert abs(next_at - at - (next_k - k) * step) <= 2 * ROUNDING + 2 * TICK, "even spacing"
+
+    return tour
+
+
+def jump_count(tour):
+    return sum(before[1] != after[0] for before, after in zip(tour, tour[1:] + tour[:1]))
+
+
+def check_shared_junctions():
+    # These are small numbers, away from the origin, so the drawing is moved and magnified.
+    cells = list(itertools.product(range(36), repeat=2))
+    corner = {
+        (x, y): (1000 + 60 * x + random.randint(-4, 4), 60 * y + random.randint(-4, 4))
+        for x, y in itertools.product(range(37), repeat=2)
+    }
+
+    # A chessboard's black squares are one piece with no odd junction, so the beam never lifts.
+    board = []
+    for x, y in cells:
+        if (x + y) % 2 == 0:
+            square = [corner[x, y], corner[x + 1, y], corner[x + 1, y + 1], corner[x, y + 1]]
+            board += zip(square, square[1:] + square[:1])
+
+    random.shuffle(board)
+    assert jump_count(retrace(board)) == 0, "the loop closes"
+
+    # A torn net of triangles has from one to six strokes at a junction.
+    net = [
+        (corner[x, y], corner[x + dx, y + dy])
+        for x, y in cells
+        for dx, dy in [(1, 0), (0, 1), (1, 1)]
+        if random.random() < 0.55
+    ]
+    degrees = collections.Counter(itertools.chain(*net))
+    assert set(degrees.values()) == {1, 2, 3, 4, 5, 6}
+    assert jump_count(retrace(net)) >= sum(degree % 2 for degree in degrees.values()) // 2
+
+
 def check_long_strokes():
     def anywhere():
         return random.randint(-32768, 32767), random.randint(-32768, 32767)
@@ -79,3 +173,4 @@ def check_long_strokes():
 random.seed(14)
 check_separate_strokes()
 check_long_strokes()
+check_shared_junctions()

@@ -163,6 +163,44 @@ def check_shared_junctions():
     assert jump_count(retrace(net)) >= sum(degree % 2 for degree in degrees.values()) // 2
 
 
+def check_curve():
+    # A flower of 4,000 strokes, which is more than the 1,920 samples that a loop has by default.
+    # The angles are uneven, so some strokes are a tenth as long as others.
+    turns = list(itertools.accumulate(random.choice([1] + [10] * 19) for _ in range(4000)))
+    corners = []
+    for turn in turns:
+        angle = math.tau * turn / turns[-1]
+        radius = 25000 + 7000 * math.cos(5 * angle)
+        corners.append((round(radius * math.cos(angle)), round(radius * math.sin(angle))))
+
+    drawn = list(zip(corners, corners[1:] + corners[:1]))
+    samples, strokes = one_loop(random.sample(drawn, len(drawn))), on_screen(drawn)
+    under = strokes_under(samples, strokes)
+    starts = list(itertools.accumulate((math.dist(*stroke) for stroke in strokes), initial=0))
+    total = starts[-1]
+    step = total / len(samples)
+
+    # The beam may go round either way, but never turns back, and goes round just once.
+    marks = [starts[on[0]] + math.dist(strokes[on[0]][0], at) for at, on in zip(samples, under)]
+    moves = [(b - a + total / 2) % total - total / 2 for a, b in zip(marks, marks[1:] + marks[:1])]
+    way = math.copysign(1, sum(moves))
+    assert round(way * sum(moves) / total) == 1 and min(way * move for move in moves) >= 0
+
+    # Short strokes slow the beam down, but nowhere is it more than 1% faster than its average.
+    for run_size in [1, 10, 100]:
+        for k in range(len(moves)):
+            assert way * sum(moves[k : k + run_size]) <= 1.01 * step * run_size + 2 * ROUNDING
+
+    # A sample at a junction may belong to either stroke.
+    at_most = collections.Counter(itertools.chain(*under))
+    at_least = collections.Counter(on[0] for on in under if len(on) == 1)
+    shares = [math.dist(*stroke) / step for stroke in strokes]
+    assert sum(share < 1 for share in shares) >= 100, "the flower has strokes shorter than a step"
+    for index, share in enumerate(shares):
+        assert at_most[index] >= max(math.floor(share / 1.01), 1), "no stroke is dim"
+        assert at_least[index] <= (2 if share < 1 else math.ceil(share)), "no stroke is bright"
+
+
 def check_long_strokes():
     def anywhere():
         return random.randint(-32768, 32767), random.randint(-32768, 32767)
@@ -174,3 +212,4 @@ random.seed(14)
 check_separate_strokes()
 check_long_strokes()
 check_shared_junctions()
+check_curve()

@@ -20,6 +20,17 @@ test "a path or a drawing with no stroke is refused" {
   expect parse(each("", "\n", "# 0,0 1,1")) fails :no_strokes
 }
 
+test "any paths read back from their text" (paths: List<Polyline>) {
+  text = format(paths)
+  if paths.find_where(path => Set.of(path).size == 1) is some(index) {
+    expect parse(text) fails :lone_point(line) and line == index + 1
+  } else if Drawing.of(paths) is some(drawing) {
+    expect parse(text) == drawing
+  } else {
+    expect parse(text) fails :no_strokes
+  }
+}
+
 test "a drawing is centered and magnified" {
   expect parse("10,10 12,11").fitted().strokes == [stroke(-32767, -16384, 32767, 16383)]
   expect parse("7,0 7,1").fitted().strokes == [stroke(0, -32768, 0, 32767)]

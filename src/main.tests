@@ -5,7 +5,7 @@ import server/scenarios {
   CommandResult, HostProcess, start_command, check_all_or_nothing, read_file, read_file_bytes,
   run_command,
 }
-import ./helpers { Spread, scribble, wav_file }
+import ./helpers { Spread, point, scribble, wav_file }
 
 const kite = "0,0 2,3 0,4 -2,3 0,0 0,-2\n"
 
@@ -59,6 +59,10 @@ test "a sound that can't be made is refused, and nothing is written" with scenar
     expect run_command("sound none -o a.wav") == refusal(1, "none: no such file or folder")
     expect run_command("sound bad -o a.wav")
       == refusal(1, "bad: line 2: point 1 isn't X,Y with whole numbers from -32768 to 32767")
+    expect run_command("sound - -o a.wav", input: "0,0 1,1\n2,2 2,2")
+      == refusal(1, "-: line 2: a path needs two different points")
+    expect run_command("sound - -o a.wav", input: "# blank")
+      == refusal(1, "-: the drawing has no strokes")
     expect run_command("sound kite -o a.wav --length 4h")
       == refusal(1, "the sound would be over 4 GB, which is more than a WAV file can hold")
     expect run_command("sound kite -o ./kite")
@@ -155,6 +159,18 @@ test "a sound from a pipe is shown live, and other piped input means a still" wi
 
     still = start_command("show a.wav", piped_input: "q".bytes, has_terminal: true)
     expect still.wait_for_exit(0.1s) == 0 and lit_cells(still) > 40
+  })
+}
+
+test "a sound with hardly any samples is shown, still or live, at any rate" with scenarios {
+  samples = [point(-32_768, 32_767), point(32_767, -32_768)]
+  file = wav_file(samples[..each(0..=2)], each(1, 1_073_741_823))
+  with_tool(() => {
+    still = run_command("show - --rows 4", input: file)
+    expect still.exit_code == 0 and still.stderr == "" and still.stdout.lines().size == 6
+
+    live = start_command("show - --rows 4", piped_input: file, has_terminal: true)
+    expect live.wait_for_exit(2.1s) == 0
   })
 }
 

@@ -13,6 +13,7 @@ test "the length is rounded up to whole loops" {
 test "a sound that a WAV file can't hold is refused" {
   expect square_sound(48_000, 1, 22_369s).size() == 1_073_712_000
   expect square_sound(48_000, 1, 22_370s) fails TooLong
+  expect square_sound(1_073_741_823, 1, 1us) fails TooLong  // Even one loop is too long.
   expect square_sound(1_000_000_000, 1_000_000, 100_000_000h) fails TooLong
 }
 

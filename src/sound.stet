@@ -92,7 +92,7 @@ pub fn Sound.write<E>(self, add: fn([u8]) fails E) {
 
 // This is here for its claim: what `write` passes on reads back as whole loops and nothing else.
 pub fn Sound.reads_back(self, index: Size) -> Bool {
-  require index < @size()
+  require index < @one_loop.size * @loops
 
   claim succeeds and result
 

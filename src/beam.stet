@@ -53,14 +53,9 @@ pub fn sample_loop(strokes: [Stroke], wanted: SampleCount, most: SampleCount) ->
   for i, stroke in strokes {
     // The next mark is less than a step away, and no span is shorter, so no stroke is passed over.
     invariant ruler.offset < step and ruler.longest_step() <= step
-    invariant ruler.count == count and ruler.total() == total
     invariant ruler.start_after(samples.size) == spans[..i].sum() and ruler.has_made(samples.size)
     invariant samples.size == 0 or mark_at(samples.size - 1, count, total) < spans[..i].sum()
     invariant every k, sample in samples { is_at(sample, mark_at(k, count, total), strokes, spans) }
-    invariant every sample in samples {
-      any line in strokes { is_on(sample, line) }
-    }
-
     invariant every line in strokes[..i] {
       any sample in samples { is_on(sample, line) }
     }
@@ -187,7 +182,6 @@ pub proof fn light_is_shared_fairly(strokes: [Stroke], wanted: SampleCount, i: I
   // less than that, so a second sample may fit.
   claim if length_of(strokes[i]) * count < total { lit <= 2 }
 
-  prove every span in spans { span >= 1 }
   prove 0 <= spans[..i].sum() and spans[..i + 1].sum() == spans[..i].sum() + spans[i] <= total
   marks_match_share(spans[..i].sum(), spans[..i + 1].sum(), count, total)
   spacing_is_near_step(strokes, wanted)
@@ -267,9 +261,6 @@ fn Ruler.mark(edit self, stroke: Stroke, span: Ticks, edit samples: List<Point>)
 
   while @offset < span {
     invariant @has_made(samples.size) and @start_after(samples.size) == start
-    invariant every k in old samples.size..samples.size {
-      is_part_way(samples[k], stroke, mark_at(k, @count, @total()) - start, span)
-    }
 
     proof next_mark(self, samples.size)
     samples.push(point_along(stroke, @offset, span))

@@ -120,16 +120,7 @@ fn bounds_of(strokes: [Stroke]) -> Bounds {
   claim is_bounded_by(strokes, result)
 
   var bounds = Bounds.of(strokes[0].from)
-  for at, stroke in strokes {
-    invariant if at == 0 {
-      bounds == Bounds.of(strokes[0].from)
-    } else {
-      is_bounded_by(strokes[..at], bounds)
-    }
-
-    bounds = bounds.including(stroke.from).including(stroke.to)
-  }
-
+  for stroke in strokes { bounds = bounds.including(stroke.from).including(stroke.to) }
   bounds
 }
 

@@ -46,7 +46,6 @@ pub fn render(drawing: Drawing, timing: Timing) -> Sound fails TooLong {
   strokes = route.traced_strokes()
   proof tour.no_stroke_is_lit_twice(route.legs, fitted)
   proof same_strokes(route.legs, strokes, fitted.strokes)
-  prove strokes == traced and fitted.strokes == drawn
 
   one_loop = beam.sample_loop(strokes, timing.wanted_samples(), wav.max_samples)
     else fail TooLong {}
@@ -102,12 +101,8 @@ pub fn Sound.reads_back(self, index: Size) -> Bool {
   spec lap = index / @one_loop.size
   spec at = index % @one_loop.size
   prove body.size == 4 * @size() and file.size == 44 + body.size and file[44..] == body
-  prove lap < @loops and 4 * index == lap * packed.size + 4 * at
   proof every_lap_is_the_same(packed, @loops, lap, 4 * at)
-  prove body[4 * index..4 * index + 4] == packed[4 * at..4 * at + 4]
-  prove body.load_le32(4 * index) == packed.load_le32(4 * at)
   recording = wav.read(file)
-  prove recording.size() == @size()
   recording.rate == @rate
     and recording.size() == @one_loop.size * @loops
     and recording.sample(index) == @one_loop[index % @one_loop.size]
@@ -117,18 +112,8 @@ pub fn Sound.reads_back(self, index: Size) -> Bool {
 fn Sound.file(self) -> List<u8> {
   claim result == wav.header(@rate, @size()) + repeated(wav.pack(@one_loop), @loops)
 
-  spec header = wav.header(@rate, @size())
-  spec packed = wav.pack(@one_loop)
-  spec var pieces = 0
   var file = List<u8>()
-  @write(piece => {
-    invariant pieces >= 0
-      and file == if pieces == 0 { [] } else { header + repeated(packed, pieces - 1) }
-
-    file.extend(piece)
-    spec pieces += 1
-  })
-
+  @write(piece => file.extend(piece))
   file
 }
 

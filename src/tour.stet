@@ -63,25 +63,11 @@ pub spec fn lights_each_once(traced: [Stroke], drawn: [Stroke]) -> Bool {
   every stroke in drawn { traced.count(line => is_same_line(line, stroke)) == 1 }
 }
 
+// A drawing's strokes all differ, so a traced leg lies on one only if it has that one's label.
 pub proof fn no_stroke_is_lit_twice(legs: [Leg], drawing: Drawing) {
   require traces_each_once(legs, drawing.strokes)
 
   claim lights_each_once(traced_lines(legs), drawing.strokes)
-
-  prove every index, stroke in drawing.strokes {
-    traced_lines(legs).count(line => is_same_line(line, stroke)) == 1
-  } by {
-    lit_as_labeled(legs, drawing, index)
-  }
-}
-
-// A drawing's strokes all differ, so a traced leg lies on one only if it has that one's label.
-proof fn lit_as_labeled(legs: [Leg], drawing: Drawing, index: Int) {
-  require 0 <= index < drawing.strokes.size
-  require every leg in legs { is_faithful(leg, drawing.strokes) }
-
-  claim traced_lines(legs).count(line => is_same_line(line, drawing.strokes[index]))
-    == legs.count(leg => leg.stroke is some(it) and it == index)
 }
 
 fn is_tour(legs: [Leg], strokes: [Stroke]) -> Bool {

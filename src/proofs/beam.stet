@@ -7,7 +7,6 @@ proof fn narrower_steps_are_allowed(lengths: [Int], limit: Int, step: Int) {
 
   claim is_allowed(lengths, step) == (step <= widest_allowed(lengths, limit))
 
-  sum_le(lengths, length => max(step - length, 0), length => max(limit - length, 0))
   if step < limit { narrower_steps_are_allowed(lengths, limit - 1, step) }
 }
 
@@ -45,24 +44,10 @@ proof fn marks_match_share(start: Int, end: Int, count: Int, total: Int) {
   prove 0 <= first <= last <= count
   prove every k in 0..count {
     (start <= mark_at(k, count, total) < end) == (first <= k < last)
-  } by {
-    mark_is_past(k, start, count, total)
-    mark_is_past(k, end, count, total)
   }
 
-  count_same(
-    range_list(0, count),
-    k => start <= mark_at(k, count, total) < end,
-    k => first <= k < last,
-  )
   count_in_range(first, last, count)
   prove marks == last - first
-}
-
-proof fn mark_is_past(k: Int, distance: Int, count: Int, total: Int) {
-  require k >= 0 and distance >= 0 and total > 0 and count > 0
-
-  claim (mark_at(k, count, total) >= distance) == (k >= (distance * count).ceil_div(total))
 }
 
 proof fn count_in_range(first: Int, last: Int, count: Int) {
@@ -83,6 +68,4 @@ proof fn spacing_is_near_step(strokes: [Stroke], wanted: SampleCount) {
   claim step == 1 or count * step <= 2 * total
 
   stretching_adds_padding(lengths_of(strokes), step)
-  prove total >= step and total >= lengths_of(strokes).sum()
-  prove step == 1 or (step - 1) * wanted < total
 }

@@ -24,6 +24,10 @@ expect_text err '5 strokes and 1 jump, in 50 loops'
 
 "$PROGRAM" sound - -o - --length 1s < kite.txt 2> err | cmp - kite.wav
 
+cp kite.txt only-copy.txt
+expect_exit 1 "$PROGRAM" sound - -o only-copy.txt < only-copy.txt
+cmp kite.txt only-copy.txt
+
 "$PROGRAM" draw --message 'Ada ♥ Bo' --seed 13 > card.txt
 "$PROGRAM" sound card.txt -o - 2> err | "$PROGRAM" show - > from-drawing
 "$PROGRAM" sound --message 'Ada ♥ Bo' --seed 13 -o - 2> err | "$PROGRAM" show - > made-up

@@ -1,0 +1,46 @@
+#!/usr/bin/env python3
+"""Checks where $PROGRAM will write a sound, however the place is named or redirected."""
+import itertools
+import os
+import pathlib
+import socket
+import subprocess
+
+PROGRAM = os.environ["PROGRAM"]
+KITE = b"0,0 2,3 0,4 -2,3 0,0 0,-2\n"
+SOUND = '"$PROGRAM" sound --length 1ms'
+
+# The ways to reach the file that's called NAME.
+NAMES = ["NAME", "./NAME", "NAME.link", "NAME.hard"]
+INPUTS = NAMES + ["- < NAME", "- <> NAME", "- < NAME.link", "/dev/stdin < NAME"]
+OUTPUTS = NAMES + ["- >> NAME", "- 1<> NAME", "/dev/stdout >> NAME"]
+
+
+def make_file(name, contents):
+    for path in [name, f"{name}.link", f"{name}.hard"]:
+        pathlib.Path(path).unlink(missing_ok=True)
+    pathlib.Path(name).write_bytes(contents)
+    os.symlink(name, f"{name}.link")
+    os.link(name, f"{name}.hard")
+
+
+def check_drawing_is_kept():
+    for source, target, name in itertools.product(INPUTS, OUTPUTS, ["kite", "other"]):
+        make_file("kite", KITE)
+        make_file("other", b"")
+        command = f"{SOUND} {source.replace('NAME', 'kite')} -o {target.replace('NAME', name)}"
+        result = subprocess.run(command, shell=True, capture_output=True)
+        assert pathlib.Path("kite").read_bytes() == KITE, f"{command} changed the drawing"
+        assert result.returncode == (1 if name == "kite" else 0), f"{command}: {result.stderr}"
+
+
+def check_socket_is_used_both_ways():
+    ours, theirs = socket.socketpair()
+    ours.sendall(KITE)
+    ours.shutdown(socket.SHUT_WR)
+    subprocess.run(f"{SOUND} - -o -", shell=True, stdin=theirs, stdout=theirs, check=True)
+    assert ours.recv(4) == b"RIFF"
+
+
+check_drawing_is_kept()
+check_socket_is_used_both_ways()

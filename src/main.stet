@@ -105,13 +105,18 @@ fn choose_drawing(named: cli.FileOrDash?, options: SoundOptions) -> Drawing fail
     fail :bad_input("--message and --seed make up a drawing, so they can't be used with one")
   }
 
-  if file.path() is some(input) and options.out.path() is some(output) {
-    is_same = io.is_same_file(input, output) catch e { fail :bad_input(e.unquoted()) }
-    if is_same { fail :bad_input("the sound would overwrite the drawing") }
-  }
+  if would_overwrite(file, options.out) { fail :bad_input("the sound would overwrite the drawing") }
 
   text = read_input(file)
   drawing.parse(text) catch e { fail :bad_input("{file.text()}: {e.text()}") }
+}
+
+// `-` may be redirected to a file, so it's compared too. Only a regular file can be lost, and not a
+// socket that's used in both directions.
+fn would_overwrite(input: cli.FileOrDash, out: cli.FileOrDash) -> Bool fails Failure {
+  source = io.stat(input.path() else "/dev/stdin") catch e { fail :bad_input(e.unquoted()) }
+  target = io.stat(out.path() else "/dev/stdout") catch e { fail :write_failed(e.unquoted()) }
+  source is some(from) and target is some(to) and from.kind is :file and from.is_same_file(to)
 }
 
 fn write_sound(file: cli.FileOrDash?, options: SoundOptions) fails Failure {

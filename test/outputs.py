@@ -1,8 +1,10 @@
 #!/usr/bin/env python3
 """Checks where $PROGRAM will write a sound, however the place is named or redirected."""
+import contextlib
 import itertools
 import os
 import pathlib
+import pty
 import socket
 import subprocess
 
@@ -42,5 +44,27 @@ def check_socket_is_used_both_ways():
     assert ours.recv(4) == b"RIFF"
 
 
+def on_terminal(command):
+    """Runs a shell command on a new terminal, and returns its exit code and what was shown."""
+    child, terminal = pty.fork()
+    if child == 0:
+        os.execvp("sh", ["sh", "-c", command])
+
+    shown = b""
+    with contextlib.suppress(OSError):  # Linux reports the end of a terminal as an error.
+        while chunk := os.read(terminal, 65536):
+            shown += chunk
+
+    code = os.waitstatus_to_exitcode(os.waitpid(child, 0)[1])
+    os.close(terminal)
+    return code, shown
+
+
+def check_terminal_is_spared():
+    code, shown = on_terminal(f"{SOUND} --seed 1 -o /dev/stdout")
+    assert code == 1 and b"RIFF" not in shown, "the sound went to the terminal"
+
+
 check_drawing_is_kept()
 check_socket_is_used_both_ways()
+check_terminal_is_spared()

@@ -61,8 +61,16 @@ def on_terminal(command):
 
 
 def check_terminal_is_spared():
-    code, shown = on_terminal(f"{SOUND} --seed 1 -o /dev/stdout")
-    assert code == 1 and b"RIFF" not in shown, "the sound went to the terminal"
+    """A sound is refused if it would reach the terminal, and is written if it wouldn't."""
+    os.symlink("/dev/tty", "terminal.link")
+    names = ["-", "/dev/stdout", "/dev/stderr", "/dev/tty", "terminal.link", "$(tty)", "/dev/null"]
+    redirections = itertools.product(["", "< /dev/null"], ["", "> out"], ["", "2> err"])
+    for name, (stdin, stdout, stderr) in itertools.product(names, redirections):
+        elsewhere = {"-": stdout, "/dev/stdout": stdout, "/dev/stderr": stderr, "/dev/null": True}
+        command = f"{SOUND} --seed 1 -o {name} {stdin} {stdout} {stderr}"
+        code, shown = on_terminal(command)
+        assert b"RIFF" not in shown, f"{command} garbled the terminal"
+        assert code == (0 if elsewhere.get(name) else 1), f"{command}: {shown}"
 
 
 check_drawing_is_kept()

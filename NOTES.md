@@ -34,7 +34,7 @@
 - A sound is a whole number of loops, and at least as long as `--length`. One that would be over a
   WAV file's 4 GB is refused.
 - The sound file is saved whole or not at all, and never over the drawing that it's made from. It
-  isn't written to a terminal.
+  isn't written to a terminal, and `--out` can name no device but /dev/null.
 - A message is drawn in capitals, and broken only at spaces. One that doesn't fit, or has a
   character that the font lacks, is refused. With no `--seed`, the card is random and its seed is
   reported.

@@ -119,8 +119,16 @@ fn would_overwrite(input: cli.FileOrDash, out: cli.FileOrDash) -> Bool fails Fai
   source is some(from) and target is some(to) and from.kind is :file and from.is_same_file(to)
 }
 
+// A terminal has many names, so any device but /dev/null is taken for one.
+fn may_be_terminal(out: cli.FileOrDash) -> Bool fails Failure {
+  path = out.path() else return Terminal.is_terminal(:output)
+  (io.stat(path)?.kind is some(:char_device) and not io.is_same_file(path, "/dev/null")) catch e {
+    fail :write_failed(e.unquoted())
+  }
+}
+
 fn write_sound(file: cli.FileOrDash?, options: SoundOptions) fails Failure {
-  if options.out.path() is none and Terminal.is_terminal(:output) {
+  if may_be_terminal(options.out) {
     fail :bad_input("a WAV file would garble the terminal, so name a file or use a pipe")
   }
 

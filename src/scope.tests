@@ -45,6 +45,15 @@ test "a line is equally bright at any angle, and has no gaps" (x: i16, y: i16) {
   expect F64(screen.dots.count(dot => dot > 0.0)) >= max((x1 - x0).abs(), (y1 - y0).abs())
 }
 
+test "a line is fully bright beside a patch of shading" {
+  shading = List.filled_by(2500, i => point(20 * i - 25_000, 500 * (i % 2)))
+  picture = drawing.Drawing.of([shading, [point(-30_000, 20_000), point(30_000, 20_000)]])
+    else panic("it has strokes")
+  timing = sound.Timing { rate: 96_000, refresh: 50, length: 1ms }
+  screen = exposed(sound.render(picture, timing).one_loop, 128)
+  expect screen.dots[..50 * 128].count(dot => dot == 1.0) > 110
+}
+
 test "the trace fades, and silence is a dot in the middle" {
   var screen = exposed([point(0, 0), point(0, 0)], 9)
   expect screen.brightness(4, 4) == 1.0 and screen.dots.sum() == 1.0

@@ -1,3 +1,4 @@
+import random
 import ./drawing
 import ./helpers { point, wav_file }
 import ./sound
@@ -52,6 +53,54 @@ test "a line is fully bright beside a patch of shading" {
   timing = sound.Timing { rate: 96_000, refresh: 50, length: 1ms }
   screen = exposed(sound.render(picture, timing).one_loop, 128)
   expect screen.dots[..50 * 128].count(dot => dot == 1.0) > 110
+}
+
+// A line may pass through the dot that a point is in, or the one beside it.
+fn Scope.is_bright_at(self, place: Point) -> Bool {
+  (x, y) = @position(place)
+  [-1, 0, 1].any(dx => [-1, 0, 1].any(dy => @brightness(dot_at(x) + dx, dot_at(y) + dy) == 1.0))
+}
+
+type Detail = zigzag | scrawl | specks
+
+// Returns 1,000 or so strokes that are about this long, or specks that are this far apart.
+fn fine_detail(kind: Detail, size: Int, seed: Int) -> List<drawing.Polyline> {
+  var rng = random.new(seed)
+  match kind {
+    :zigzag => [List.filled_by(1000, i => point(20 * i, size * (i % 2)))]
+    :scrawl => [List.filled_by(1000, i => point(20 * i, rng.between(0, size)))]
+    :specks => List.filled_by(1000, i => {
+      (x, y) = (i % 32 * size + rng.between(0, size), i / 32 * size + rng.between(0, size))
+      [point(x, y), point(x + 1, y)].list()
+    })
+  }
+}
+
+type DetailSize = Int where 20 <= it <= 900
+type LoopSize = Int where 1 <= it <= 4000
+
+test "every stroke is fully bright, whatever else is in the drawing" (
+  kind: Detail,
+  size: DetailSize,
+  seed: Int,
+  wanted: LoopSize,
+  has_line: Bool,
+) {
+  // The specks in the corners keep the drawing from being moved or magnified.
+  var paths = fine_detail(kind, size, seed)
+  paths.push([point(-32_768, -32_768), point(-32_767, -32_768)])
+  paths.push([point(32_767, 32_767), point(32_766, 32_767)])
+  if has_line {
+    paths.push([point(-30_000, -20_000), point(30_000, -20_000)])
+  }
+
+  picture = drawing.Drawing.of(paths) else panic("it has strokes")
+  one_loop = sound.render(picture, sound.Timing { rate: wanted, refresh: 1, length: 1us }).one_loop
+  screen = exposed(one_loop, 400)
+  for sample in one_loop { expect screen.is_bright_at(sample) }
+  if has_line {
+    for x in -29_000..29_000 by 100 { expect screen.is_bright_at(point(x, -20_000)) }
+  }
 }
 
 test "the trace fades, and silence is a dot in the middle" {

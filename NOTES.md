@@ -42,7 +42,8 @@
 - `show` plays the sound once, and then prints a still picture, unless the viewer quit. With no
   terminal, or with standard input redirected to something other than the sound, it prints only
   that picture. In a pipe it's 32 lines high inside its border.
-- On the screen, brightness depends on the beam's speed alone, so crossings are no brighter. With
-  fewer than 256 colors, faint marks aren't shown.
+- On the screen, every stroke is fully bright, and crossings are no brighter. A jump is fainter the
+  longer it is, but one of up to 1/128 of the screen looks like a stroke. With fewer than 256
+  colors, faint marks aren't shown.
 - The exit code is 1 for input that's refused, 2 for a command line that can't be read, and 3 if
   the sound can't be saved or the terminal fails.

@@ -14,7 +14,8 @@ const ticks_per_unit = 256
 type Ticks = Int where 1 <= it <= 1 << 25
 
 // With samples further apart than 1/128 of the screen, corners and ends would look cut off.
-const widest_step = 512 * ticks_per_unit
+pub const widest_spacing = 512
+const widest_step = widest_spacing * ticks_per_unit
 
 // Strokes that are shorter than a step may add one part in this many to the loop's length.
 const padding_parts = 100

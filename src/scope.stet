@@ -2,6 +2,7 @@
 //
 // The beam rests on each sample, and moves in a straight line to the next. The faster it moves, the
 // less it lights the phosphor, so strokes are bright and jumps are faint.
+import ./beam
 import ./geometry { Point }
 import ./wav { Recording }
 
@@ -10,13 +11,20 @@ pub type Side = Int where 8 <= it <= 4000
 
 const margin = 1.5
 
+// Rounding its two ends can add more than a unit to a move.
+const rounding = 2.0
+
+// A move this short may be along a stroke, so it's never dimmed. The usual move can't tell us that,
+// since in fine detail most moves cut a corner, and are shorter than those along a straight line.
+const longest_stroke_move = F64(beam.widest_spacing) + rounding
+
 // However fast the beam usually is, a move longer than this is dimmed.
 const longest_bright_move = 1024.0
 
 pub type Scope {
   pub readonly side: Side,
   dots: List<F32>,   // how bright each is, from 0 to 1, row by row from the top
-  bright_move: F64,  // the longest move that lights the phosphor fully
+  bright_move: F64,  // a jump is dimmed by how much longer it is than this
 }
 
 // Returns a dark screen, with its intensity set to suit the recording.
@@ -34,9 +42,7 @@ fn usual_move(recording: Recording) -> F64 {
 
   moves.sort()
   quartile = moves.get(moves.size / 4) else return longest_bright_move
-
-  // Rounding the two ends can add more than a unit to a move.
-  min(F64(quartile).sqrt() + 2.0, longest_bright_move)
+  min(F64(quartile).sqrt() + rounding, longest_bright_move)
 }
 
 pub fn Scope.brightness(self, column: Int, row: Int) -> F32 { @dots[row * @side + column] }
@@ -57,10 +63,11 @@ fn Scope.sweep(edit self, from: Point, to: Point) {
   (x0, y0) = @position(from)
   (x1, y1) = @position(to)
   length = F64(from.squared_distance(to)).sqrt()
-  level = F32(min(@bright_move / length, 1.0))
+  level = F32(if length <= longest_stroke_move { 1.0 } else { min(@bright_move / length, 1.0) })
 
-  // A bright line covers its own ends, and marking them too would make it ragged.
-  if level < 0.5 or from == to {
+  // A stroke may have just one sample, between two jumps. A fully bright line covers its own ends,
+  // and marking them too would make it ragged.
+  if level < 1.0 or from == to {
     @light(dot_at(x0), dot_at(y0), 1.0)
     @light(dot_at(x1), dot_at(y1), 1.0)
   }

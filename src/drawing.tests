@@ -6,6 +6,10 @@ test "each line is a path" {
   expect parse("\u{feff}0,0 1,1").strokes == [stroke(0, 0, 1, 1)]
 }
 
+test "a carriage return by itself ends a line" {
+  expect parse("0,0 1,0\r0,5 1,5\r").strokes == [stroke(0, 0, 1, 0), stroke(0, 5, 1, 5)]
+}
+
 test "a repeated point or stroke counts once" {
   expect parse("0,0 0,0 4,0 0,0\n4,0 0,0").strokes == [stroke(0, 0, 4, 0)]
 }

@@ -1,4 +1,4 @@
-import ./helpers { stroke }
+import ./helpers { point, stroke }
 
 test "each line is a path" {
   expect parse("# A corner\n0,0 4,0\t4,3  # and a dash\r\n\n-32768,-1 32767,+1").strokes
@@ -33,6 +33,17 @@ test "any paths read back from their text" (paths: List<Polyline>) {
   } else {
     expect parse(text) fails :no_strokes
   }
+}
+
+test "line endings and comments change neither the strokes nor a mistake's line number" (
+  paths: List<Polyline>,
+) {
+  ending = each("\n", "\r\n", "\r")
+  comment = each("", " # 7,7 8,8")
+  good = paths.filter(path => Set.of(path).size > 1) + [[point(0, 0), point(1, 1)]]
+  text = format(good).replace("\n", comment + ending)
+  expect parse(text) == Drawing.of(good)
+  expect parse("{text}{ending}?") fails :bad_point(line, 1) and line == good.size + 2
 }
 
 test "a drawing is centered and magnified" {

@@ -22,6 +22,7 @@
 
 ## Other rules
 - Strokes meet only where they share an end point. Strokes that cross are separate pieces.
+- A drawing's lines may end in LF, CR LF or CR.
 - A point that's repeated in a path is ignored. A path with no two different points is refused, and
   so is a drawing with no strokes.
 - A drawing is magnified by a whole number, so that nothing is rounded. It fills at least half of

@@ -68,8 +68,9 @@ spec fn is_part_of(stroke: Stroke, path: [Point]) -> Bool {
 pub fn parse(text: [u8]) -> Drawing fails Unreadable {
   claim never panics
 
+  unix_text = (text.strip_prefix("\u{feff}") else text).replace("\r\n", "\n").replace("\r", "\n")
   var paths = List<Polyline>()
-  for index, line in (text.strip_prefix("\u{feff}") else text).split('\n').list() {
+  for index, line in unix_text.split('\n').list() {
     var path = Polyline()
     for word in line.cut('#').0.words() {
       path.push(parse_point(word) else fail :bad_point(index + 1, path.size + 1))

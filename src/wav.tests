@@ -49,6 +49,10 @@ fn with_field(at: Size, value: u16) -> List<u8> {
   file
 }
 
+test "a file whose header was never finished is refused" {
+  expect read(header(48_000, 0) + pack([point(1, 2), point(3, 4)])) fails _
+}
+
 test "a header that's wrong is refused, with the reason" {
   expect read(with_field(each(0, 8), 0)) fails :not_wav
   expect read(with_field(each(12, 16), 0)) fails :no_format

@@ -53,6 +53,18 @@ test "a file whose header was never finished is refused" {
   expect read(header(48_000, 0) + pack([point(1, 2), point(3, 4)])) fails _
 }
 
+test "whatever sizes a header gives, a file with samples is never read as empty" (
+  samples: List<Point>,
+  file_size: u32,
+  data_size: u8,
+) {
+  var file = wav_file(samples + [point(0, 0)])
+  file.store_le32(4, file_size)
+  file.store_le32(40, data_size)
+  recording = read(file) catch _ { return }
+  expect recording.size() > 0
+}
+
 test "a header that's wrong is refused, with the reason" {
   expect read(with_field(each(0, 8), 0)) fails :not_wav
   expect read(with_field(each(12, 16), 0)) fails :no_format

@@ -39,7 +39,9 @@
 - A message is drawn in capitals, and broken only at spaces. One that doesn't fit, or has a
   character that the font lacks, is refused. With no `--seed`, the card is random and its seed is
   reported.
-- `show` takes any 16-bit stereo PCM WAV file, and holds all of it in memory. It plays no audio.
+- `show` takes 16-bit stereo PCM WAV files from any program, and holds all of one in memory. It
+  plays no audio. It plays as many samples as the header gives, and ignores what follows them. A
+  file is refused if it has fewer, or if its header gives none and the file goes on.
 - `show` plays the sound once, and then prints a still picture, unless the viewer quit. With no
   terminal, or with standard input redirected to something other than the sound, it prints only
   that picture. In a pipe it's 32 lines high inside its border.

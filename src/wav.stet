@@ -82,6 +82,7 @@ pub fn Recording.sample(self, index: Size) -> Point {
 pub table Unplayable | message: Str {
   not_wav            | "it isn't a WAV file"
   cut_short          | "the file is cut short"
+  unfinished         | "the header says that there are no samples, but the file goes on"
   no_format          | "the file doesn't give its format before its samples"
   unsupported        | "the sound isn't 16-bit stereo PCM"
   bad_rate           | "the sample rate is impossible"
@@ -107,6 +108,7 @@ pub fn read(file: [u8]) -> Recording fails Unplayable {
     if tag == data_tag {
       recording = Recording { rate: rate else fail :no_format, packed: body }
       if body.size % bytes_per_sample != 0 { fail :cut_short }
+      if body.is_empty() and at + 8 < file.size { fail :unfinished }
       return recording
     }
 

@@ -50,7 +50,7 @@ fn with_field(at: Size, value: u16) -> List<u8> {
 }
 
 test "a file whose header was never finished is refused" {
-  expect read(header(48_000, 0) + pack([point(1, 2), point(3, 4)])) fails _
+  expect read(header(48_000, 0) + pack([point(1, 2), point(3, 4)])) fails :unfinished
 }
 
 test "whatever sizes a header gives, a file with samples is never read as empty" (

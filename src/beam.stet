@@ -137,8 +137,9 @@ spec fn widest_allowed(lengths: [Int], limit: Int) -> Int {
   if is_allowed(lengths, limit) { limit } else { widest_allowed(lengths, limit - 1) }
 }
 
+// Stretching may add 1%. The figure is written out, so that a slip in the code's can't change both.
 spec fn is_allowed(lengths: [Int], step: Int) -> Bool {
-  lengths.sum(length => max(step - length, 0)) * padding_parts <= lengths.sum()
+  lengths.sum(length => max(step - length, 0)) * 100 <= lengths.sum()
 }
 
 // Whatever the step, the picture is neither coarse nor uneven, and isn't slowed without cause.

@@ -6,10 +6,17 @@
   of the loop, and gets one or two samples, never more. The second fits if the first is close to
   the stroke's start, since the samples can be slightly less than a step apart. To keep the
   picture even, the samples move closer together, and the loop slows down, until the stretching adds
-  at most 1% to the loop's length.
+  at most 1% to the loop's length. That can make the picture flicker: a heart with 200 dots around
+  it takes 190 ms a loop, and not 20. Allowing more than 1% would trade evenness for speed.
 - **Is a stroke that's listed twice one stroke or two?** Here it's one, in either direction, so the
   wall between two squares is no brighter than the rest. Strokes that only partly overlap are
-  separate, and get twice the light where they do.
+  separate, and get twice the light where they do. That shows on a real oscilloscope, but not on
+  the simulated one.
+- **Should `show` play a WAV file whose header doesn't give its true length?** A program that writes
+  to a pipe can't go back to fill that in, and often puts a huge number there. Here such a file is
+  refused as cut short. Playing whatever is there would also let damaged files through.
+- **Should Ctrl-C clean up a sound that's being saved?** Here it leaves a hidden file beside the
+  output, which can be gigabytes, until the next save to that name removes it.
 
 ## Rules that must always hold
 1. Each loop traces every stroke of my drawing exactly once.
@@ -43,10 +50,11 @@
   plays no audio. It plays as many samples as the header gives, and ignores what follows them. A
   file is refused if it has fewer, or if its header gives none and the file goes on.
 - `show` plays the sound once, and then prints a still picture, unless the viewer quit. With no
-  terminal, or with standard input redirected to something other than the sound, it prints only
-  that picture. In a pipe it's 32 lines high inside its border.
+  terminal, or with standard input redirected and the sound not given as `-`, it prints only that
+  picture. In a pipe it's 32 lines high inside its border.
 - On the screen, every stroke is fully bright, and crossings are no brighter. A jump is fainter the
   longer it is, but one of up to 1/128 of the screen looks like a stroke. With fewer than 256
   colors, faint marks aren't shown.
 - The exit code is 1 for input that's refused, 2 for a command line that can't be read, and 3 if
-  the sound can't be saved or the terminal fails.
+  the sound can't be saved or the terminal fails. It's 101 if a drawing or a still picture can't be
+  printed, as on a full disk.

@@ -2,6 +2,7 @@
 import ./beam
 import ./drawing { Drawing }
 import ./geometry { Point, Stroke, is_same_line }
+import ./runs
 import ./tour
 import ./wav
 
@@ -24,12 +25,13 @@ pub data TooLong {}
 pub fn render(drawing: Drawing, timing: Timing) -> Sound fails TooLong {
   spec drawn = drawing.fitted().strokes
   spec legs = tour.plan(drawing.fitted()).legs
-  spec traced = tour.traced_lines(legs)
+  spec traced = runs.made_whole(tour.plan(drawing.fitted()).traced_strokes())
   spec spans = beam.spans_for(traced, timing.wanted_samples())
   spec count = beam.count_for(traced, timing.wanted_samples())
 
   // The loop goes once round a closed tour, at an even pace, and lights each stroke once.
   claim tour.is_closed_walk(legs) and tour.lights_each_once(traced, drawn)
+  claim runs.is_same_loop(traced, tour.traced_lines(legs)) and runs.are_whole(traced)
   claim if succeeds { result.one_loop.size == count }
   claim if succeeds { beam.is_evenly_spaced(result.one_loop, traced, spans) }
   claim if succeeds { beam.follows(result.one_loop, drawn) }
@@ -43,10 +45,11 @@ pub fn render(drawing: Drawing, timing: Timing) -> Sound fails TooLong {
 
   fitted = drawing.fitted()
   route = tour.plan(fitted)
-  strokes = route.traced_strokes()
+  toured = route.traced_strokes()
   proof tour.no_stroke_is_lit_twice(route.legs, fitted)
-  proof same_strokes(route.legs, strokes, fitted.strokes)
+  proof same_strokes(route.legs, toured, fitted.strokes)
 
+  strokes = runs.made_whole(toured)
   one_loop = beam.sample_loop(strokes, timing.wanted_samples(), wav.max_samples)
     else fail TooLong {}
   loops = timing.loops_of(one_loop.size) else fail TooLong {}

@@ -3,9 +3,13 @@
 // The strokes are laid end to end, and the samples are spread evenly over that whole length, so the
 // spacing carries on around corners. A jump gets no samples: the beam crosses it between the last
 // sample before it and the first after it, which is as quick as a sound can make it.
+//
+// A whole run that's shorter than a step could fall between two samples. So its last stroke is
+// stretched until the run takes up a step. No other stroke is stretched, however short it is.
 part proofs/beam
 
 import ./geometry { Point, Stroke, is_on }
+import ./runs
 
 // Distances along strokes are fixed-point numbers, counted in ticks.
 const ticks_per_unit = 256
@@ -17,13 +21,10 @@ type Ticks = Int where 1 <= it <= 1 << 25
 pub const widest_spacing = 512
 const widest_step = widest_spacing * ticks_per_unit
 
-// Strokes that are shorter than a step may add one part in this many to the loop's length.
-const padding_parts = 100
-
 pub type SampleCount = Int where 1 <= it <= 1 << 30
 
-// Returns the samples of one loop along these strokes: as many as are wanted, or more if the
-// strokes need them. Returns none if that's more than `most`.
+// Returns the samples of one loop along these strokes: as many as are wanted, or more if the runs
+// need them. Returns none if that's more than `most`. The first stroke begins a run.
 pub fn sample_loop(strokes: [Stroke], wanted: SampleCount, most: SampleCount) -> List<Point>? {
   require strokes.size > 0
 
@@ -33,33 +34,25 @@ pub fn sample_loop(strokes: [Stroke], wanted: SampleCount, most: SampleCount) ->
     is_evenly_spaced(samples, strokes, spans_for(strokes, wanted))
   }
 
-  claim if result is some(samples) { follows(samples, strokes) }
+  claim if result is some(samples) { stays_on(samples, strokes) }
 
-  lengths = strokes.map(stroke => length_of(stroke))
-  step = choose_step(lengths, wanted)
+  lengths = measure_runs(strokes)
+  count = max(wanted, stretched_total(lengths, widest_step).ceil_div(widest_step))
+  if count > most { return none }
 
-  // A stroke that's shorter than a step is stretched to one, so that it can't be missed.
-  spans: List<Ticks> = lengths.map(length => max(length, step))
+  spans = stretch(strokes, choose_step(lengths, count))
   total = spans.sum(span => Int(span))
-  count = max(wanted, total.ceil_div(step))
-  prove lengths == lengths_of(strokes) and step == step_for(strokes, wanted)
   prove spans == spans_for(strokes, wanted)
   prove total == spans_for(strokes, wanted).sum()
   prove count == count_for(strokes, wanted)
-  if count > most { return none }
 
   var ruler = Ruler { whole: total / count, remainder: total % count, count }
   var samples = List<Point>()
   samples.reserve(count)
   for i, stroke in strokes {
-    // The next mark is less than a step away, and no span is shorter, so no stroke is passed over.
-    invariant ruler.offset < step and ruler.longest_step() <= step
     invariant ruler.start_after(samples.size) == spans[..i].sum() and ruler.has_made(samples.size)
     invariant samples.size == 0 or mark_at(samples.size - 1, count, total) < spans[..i].sum()
     invariant every k, sample in samples { is_at(sample, mark_at(k, count, total), strokes, spans) }
-    invariant every line in strokes[..i] {
-      any sample in samples { is_on(sample, line) }
-    }
 
     spec made = samples.size
     ruler.mark(stroke, spans[i], edit samples)
@@ -102,91 +95,93 @@ spec fn is_part_way(sample: Point, stroke: Stroke, offset: Int, span: Int) -> Bo
     and -span <= 2 * ((sample.y - from.y) * span - (to.y - from.y) * offset) <= span
 }
 
-// No sample is off the strokes, and no stroke is without a sample.
-pub spec fn follows(samples: [Point], strokes: [Stroke]) -> Bool {
-  (every sample in samples {
+pub spec fn stays_on(samples: [Point], strokes: [Stroke]) -> Bool {
+  every sample in samples {
     any stroke in strokes { is_on(sample, stroke) }
-  })
-    and every stroke in strokes {
-      any sample in samples { is_on(sample, stroke) }
-    }
+  }
 }
 
-// A loop has the wanted number of samples, or else the fewest that are at most a step apart.
+// A loop has the wanted number of samples, or else the fewest that are at most 512 units apart. The
+// figure is written out, so that a slip in the code's can't change both.
 pub spec fn count_for(strokes: [Stroke], wanted: SampleCount) -> Int {
-  max(wanted, spans_for(strokes, wanted).sum().ceil_div(step_for(strokes, wanted)))
+  max(wanted, run_lengths(strokes).sum(length => max(length, 512 * 256)).ceil_div(512 * 256))
 }
 
 // How much of the loop each stroke takes up, in ticks.
 pub spec fn spans_for(strokes: [Stroke], wanted: SampleCount) -> [Int] {
-  lengths_of(strokes).map(length => max(length, step_for(strokes, wanted)))
+  range_list(0, strokes.size).map(i => span_of(strokes, i, step_for(strokes, wanted)))
 }
 
-spec fn lengths_of(strokes: [Stroke]) -> [Int] { strokes.map(stroke => Int(length_of(stroke))) }
+spec fn span_of(strokes: [Stroke], i: Int, step: Int) -> Int {
+  stroke = strokes.get(i) else return 0
+  padding = if runs.is_last(strokes, i) { max(step - run_so_far(strokes, i), 0) } else { 0 }
+  length_of(stroke) + padding
+}
+
+spec fn run_lengths(strokes: [Stroke]) -> [Int] { runs_within(strokes, strokes.size) }
+
+// The lengths of the runs that end within the first `count` strokes.
+spec fn runs_within(strokes: [Stroke], count: Int) -> [Int] {
+  if count <= 0 { return [] }
+  earlier = runs_within(strokes, count - 1)
+  if runs.is_last(strokes, count - 1) {
+    earlier + [run_so_far(strokes, count - 1)]
+  } else {
+    earlier
+  }
+}
+
+// The distance from the start of stroke i's run to the end of that stroke.
+spec fn run_so_far(strokes: [Stroke], i: Int) -> Int {
+  claim result >= 0
+
+  if not 0 <= i < strokes.size { return 0 }
+  length_of(strokes[i]) + if runs.is_last(strokes, i - 1) { 0 } else { run_so_far(strokes, i - 1) }
+}
 
 spec fn step_for(strokes: [Stroke], wanted: SampleCount) -> Int {
-  lengths = lengths_of(strokes)
-  widest_allowed(lengths, min(lengths.sum().ceil_div(wanted), widest_step))
+  narrowest_step(run_lengths(strokes), count_for(strokes, wanted), 512 * 256)
 }
 
 // The plain version of `choose_step`, which tries every step from the limit down.
-spec fn widest_allowed(lengths: [Int], limit: Int) -> Int {
+spec fn narrowest_step(lengths: [Int], count: Int, limit: Int) -> Int {
   claim 1 <= result <= max(limit, 1)
 
   if limit <= 1 { return 1 }
-  if is_allowed(lengths, limit) { limit } else { widest_allowed(lengths, limit - 1) }
+  if covers(lengths, count, limit - 1) { narrowest_step(lengths, count, limit - 1) } else { limit }
 }
 
-// Stretching may add 1%. The figure is written out, so that a slip in the code's can't change both.
-spec fn is_allowed(lengths: [Int], step: Int) -> Bool {
-  lengths.sum(length => max(step - length, 0)) * 100 <= lengths.sum()
+// Whether this many steps are enough for the runs, when each counts as at least one.
+spec fn covers(lengths: [Int], count: Int, step: Int) -> Bool {
+  lengths.sum(length => max(length, step)) <= count * step
 }
 
-// Whatever the step, the picture is neither coarse nor uneven, and isn't slowed without cause.
+// A step is the spacing, rounded up to a tick, and is at most 512 units.
 pub proof fn spacing_is_fair(strokes: [Stroke], wanted: SampleCount) {
   require strokes.size > 0
 
-  spec lengths = lengths_of(strokes)
-  spec spans = spans_for(strokes, wanted)
+  spec step = step_for(strokes, wanted)
+  spec total = spans_for(strokes, wanted).sum()
   spec count = count_for(strokes, wanted)
+  claim (step - 1) * count < total <= step * count and step <= 512 * 256
 
-  // Samples are at most 512 units apart.
-  claim spans.sum() <= count * 512 * ticks_per_unit
-
-  // No stroke is shrunk, and stretching the short ones adds at most 1% to the loop.
-  claim every i in 0..strokes.size { spans[i] >= lengths[i] }
-  claim 100 * spans.sum() <= 101 * lengths.sum()
-
-  // If the wanted samples are close enough together, and no stroke can fall between two of them,
-  // the loop has just that many.
-  claim if lengths.sum() <= wanted * 512 * ticks_per_unit
-      and every length in lengths { length * wanted >= lengths.sum() } {
-    count == wanted
-  }
-
-  stretching_adds_padding(lengths, step_for(strokes, wanted))
+  // The loop is as long as its runs, each counted as at least a step, however they're cut up.
+  claim total == run_lengths(strokes).sum(length => max(length, step))
 }
 
-// No stroke is dark, and none is brighter or dimmer than the others by a whole sample.
-pub proof fn light_is_shared_fairly(strokes: [Stroke], wanted: SampleCount, i: Int) {
-  require 0 <= i < strokes.size
+// No part of a run is brighter or dimmer than the others by a whole sample.
+pub proof fn light_is_shared_fairly(strokes: [Stroke], wanted: SampleCount, start: Int, end: Int) {
+  require 0 <= start < end <= strokes.size
 
   spec spans = spans_for(strokes, wanted)
   spec total = spans.sum()
   spec count = count_for(strokes, wanted)
-  spec lit = marks_between(spans[..i].sum(), spans[..i + 1].sum(), count, total)
+  spec lit = marks_between(spans[..start].sum(), spans[..end].sum(), count, total)
 
-  // Its share is `count * spans[i] / total`.
-  claim (lit - 1) * total < count * spans[i] < (lit + 1) * total
-  claim lit >= 1
+  // The share of the strokes in start..end is `count * spans[start..end].sum() / total`.
+  claim (lit - 1) * total < count * spans[start..end].sum() < (lit + 1) * total
 
-  // A stroke that's shorter than the spacing is stretched to a step. The spacing can be a little
-  // less than that, so a second sample may fit.
-  claim if length_of(strokes[i]) * count < total { lit <= 2 }
-
-  prove 0 <= spans[..i].sum() and spans[..i + 1].sum() == spans[..i].sum() + spans[i] <= total
-  marks_match_share(spans[..i].sum(), spans[..i + 1].sum(), count, total)
-  spacing_is_near_step(strokes, wanted)
+  marks_match_share(spans[..start].sum(), spans[..end].sum(), count, total)
 }
 
 // How many of a loop's samples belong in start..end, by `is_evenly_spaced`.
@@ -203,23 +198,53 @@ fn length_of(stroke: Stroke) -> Ticks {
   (stroke.from.squared_distance(stroke.to) * ticks_per_unit * ticks_per_unit).isqrt() + 1
 }
 
-// Returns the step that gives the wanted number of samples, unless the picture needs a shorter one.
-fn choose_step(lengths: [Ticks], wanted: SampleCount) -> Ticks {
-  spec limit = min(lengths.sum().ceil_div(wanted), widest_step)
-  claim result == widest_allowed(lengths, limit)
+// Returns the length of each run, in ticks.
+fn measure_runs(strokes: [Stroke]) -> List<Int> {
+  claim result == run_lengths(strokes)
 
-  total = lengths.sum(length => Int(length))
-  var fine: Ticks = 1, too_wide = min(total.ceil_div(wanted), widest_step) + 1
-  while too_wide - fine > 1 {
-    invariant fine <= widest_allowed(lengths, limit) < max(too_wide, 2) and too_wide <= limit + 1
-
-    step = (fine + too_wide) / 2
-    proof narrower_steps_are_allowed(lengths, limit, step)
-    padding = lengths.sum(length => max(step - length, 0))
-    if padding <= total / padding_parts { fine = step } else { too_wide = step }
+  var lengths = List<Int>(), so_far = 0
+  for i, stroke in strokes {
+    so_far += length_of(stroke)
+    if runs.ends_at(strokes, i) { lengths.push(replace(edit so_far, 0)) }
   }
 
-  fine
+  lengths
+}
+
+// Returns the loop's length, if each run counts as at least a step.
+fn stretched_total(lengths: [Int], step: Ticks) -> Int { lengths.sum(length => max(length, step)) }
+
+// Returns the narrowest step at which `count` samples go all the way round. Which runs are short
+// depends on the step, and they in turn use up samples, so it's found by a binary search.
+fn choose_step(lengths: [Int], count: SampleCount) -> Ticks {
+  claim result == narrowest_step(lengths, count, widest_step)
+
+  var too_narrow = 0, enough: Ticks = widest_step
+  while enough - too_narrow > 1 {
+    step = (too_narrow + enough) / 2
+    if stretched_total(lengths, step) <= count * step { enough = step } else { too_narrow = step }
+  }
+
+  enough
+}
+
+// Returns how much of the loop each stroke takes up, if each run has to take at least a step.
+fn stretch(strokes: [Stroke], step: Ticks) -> List<Ticks> {
+  claim result == range_list(0, strokes.size).map(i => span_of(strokes, i, step))
+
+  var spans = List<Ticks>(), so_far = 0
+  for i, stroke in strokes {
+    length = length_of(stroke)
+    if runs.ends_at(strokes, i) {
+      spans.push(max(length, step - so_far))
+      so_far = 0
+    } else {
+      spans.push(length)
+      so_far += length
+    }
+  }
+
+  spans
 }
 
 // Marks off steps of `whole + remainder / count` ticks. It carries the fraction, as Bresenham's
@@ -233,10 +258,6 @@ type Ruler {
   offset: Size = 0,  // from the start of the current stroke to the next mark
 } where carry < count and remainder < count
 
-spec fn Ruler.longest_step(self) -> Int {
-  if @remainder == 0 { @whole } else { @whole + 1 }
-}
-
 spec fn Ruler.total(self) -> Int { @whole * @count + @remainder }
 
 // Whether the carry is what's left over after this many marks.
@@ -247,15 +268,14 @@ spec fn Ruler.has_made(self, marks: Int) -> Bool {
 // How far along the loop the current stroke starts, given how many marks have been made.
 spec fn Ruler.start_after(self, marks: Int) -> Int { mark_at(marks, @count, @total()) - @offset }
 
-// Adds the samples that fall on a stroke, and moves on to the next one.
+// Adds the samples that fall on a stroke, if any, and moves on to the next one.
 fn Ruler.mark(edit self, stroke: Stroke, span: Ticks, edit samples: List<Point>) {
-  proved require @offset < span and @has_made(samples.size)
+  proved require @has_made(samples.size)
 
   spec start = (old self).start_after(old samples.size)
   claim @count == old @count and @total() == old @total()
   claim @has_made(samples.size) and @start_after(samples.size) == start + span
-  claim @offset < @longest_step() and @longest_step() == old @longest_step()
-  claim samples.size > old samples.size and samples[..old samples.size] == old samples
+  claim samples.size >= old samples.size and samples[..old samples.size] == old samples
   claim every i in old samples.size..samples.size { is_on(samples[i], stroke) }
   claim every k in old samples.size..samples.size {
     is_part_way(samples[k], stroke, mark_at(k, @count, @total()) - start, span)

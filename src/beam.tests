@@ -1,3 +1,4 @@
+import random
 import ./helpers { Spread, point, scribble, stroke }
 import ./tour
 
@@ -22,9 +23,9 @@ test "a long drawing gets more samples than were wanted, up to the limit" {
   expect sample_loop(diagonal, 2, 181) is none
 }
 
-test "one speck gets a sample, and hardly lengthens the loop" {
+test "one speck gets a sample, and doesn't lengthen the loop" {
   samples = samples_for([stroke(0, 0, 30_000, 0), stroke(5, 900, 6, 900)], 200)
-  expect samples.size == 201 and samples.count(sample => sample.y == 900) == 1
+  expect samples.size == 200 and samples.count(sample => sample.y == 900) == 1
 }
 
 test "a speck gets a second sample if its first is at its very start" {
@@ -36,10 +37,20 @@ test "a speck gets a second sample if its first is at its very start" {
 test "a line that's cut into tiny strokes is as bright as a whole one" {
   pieces = List.filled_by(1000, i => stroke(10 * i, 0, 10 * i + 10, 0))
   samples = samples_for(pieces + [stroke(0, 900, 10_000, 900)], 100)
-  (cut, whole) = (samples.count(it => it.y == 0), samples.count(it => it.y == 900))
 
-  // The pieces have the 1% of the loop that they're allowed to add, and the whole line lacks it.
-  expect (cut, whole) == (1001, 980)
+  // The pieces measure a tick longer each, so the sample that's due at their end falls on them.
+  expect (samples.count(it => it.y == 0), samples.count(it => it.y == 900)) == (51, 49)
+}
+
+test "a dot of many strokes counts as one step" {
+  ring = [stroke(0, 9, 3, 9), stroke(3, 9, 3, 12), stroke(3, 12, 0, 12), stroke(0, 12, 0, 9)]
+  samples = samples_for([stroke(0, 0, 5000, 0)].list() + ring, 1)
+  expect samples.size == 11 and samples.count(sample => sample.y > 0) == 1
+}
+
+test "a drawing of nothing but dots needs only one sample for each" {
+  dots = List.filled_by(300, row => stroke(0, row, 1 + row, row))
+  expect samples_for(dots, 1).map(sample => Int(sample.y)) == List.filled_by(300, row => row)
 }
 
 test "strokes that are far shorter than the loop still fill it" {
@@ -77,7 +88,7 @@ test "samples are where the plain version puts them" (corners: List<Point>, want
   var strokes = [stroke(-32_768, 0, 32_767, 0)].list()
   for corner in corners.first_items(20) {
     next = Stroke { from: strokes[strokes.size - 1].to, to: corner }
-    if exact_length(next) >= 512.0 { strokes.push(next) }
+    if next.from != next.to { strokes.push(next) }
   }
 
   samples = samples_for(strokes, 8 * Int(wanted) + 1)
@@ -97,36 +108,81 @@ fn distance_to(line: Stroke, sample: Point) -> F64 {
   (x - part * dx).hypot(y - part * dy)
 }
 
-test "every sample is on a stroke, and every stroke has a sample" (
+test "every sample is on a stroke, and no part of a stroke is far from a sample" (
   seed: Int,
   count: u8,
   spread: Spread,
   wanted: u8,
 ) {
   picture = scribble(seed, count % 12, spread)
-  samples = samples_for(tour.plan(picture).traced_strokes(), Int(wanted) + 1)
+  strokes = runs.made_whole(tour.plan(picture).traced_strokes())
+  samples = samples_for(strokes, Int(wanted) + 1)
   expect samples.all(sample => picture.strokes.any(line => distance_to(line, sample) < 0.7072))
-  expect picture.strokes.all(line => samples.any(sample => distance_to(line, sample) < 0.7072))
+
+  lengths = measure_runs(strokes).map(length => F64(length) / 256.0)
+  step = plain_step(lengths, samples.size)
+  for line in picture.strokes {
+    for end in [line.from, line.to] {
+      expect samples.any(sample => F64(sample.squared_distance(end)).sqrt() <= step + 0.72)
+    }
+
+    if exact_length(line) > step {
+      expect samples.any(sample => distance_to(line, sample) < 0.7072)
+    }
+  }
 }
 
-// Each stroke is on a row of its own, so that its samples can be counted.
-test "each stroke gets its share of the samples, whatever the mix of lengths" (
-  lengths: List<u16>,
-  wanted: u8,
-) {
-  var strokes = [stroke(0, -1, 1, -1)].list()
-  for row, length in lengths.first_items(40) {
-    strokes.push(stroke(-32_768, row, -32_768 + max(Int(length), 1), row))
+// The plain version of the step: give one sample to each run that's too short to earn one, from the
+// shortest up, and share the other samples among the other runs.
+fn plain_step(lengths: [F64], count: Int) -> F64 {
+  var rest = lengths.sum(), left = count
+  for length in lengths.sorted_by(it => it) {
+    if length * F64(left) >= rest or left == 1 { break }
+    rest -= length
+    left -= 1
   }
 
-  samples = samples_for(strokes, Int(wanted) + 1)
-  total = strokes.sum(exact_length)
-  for line in strokes {
-    share = F64(samples.size) * exact_length(line) / total
-    count = samples.count(sample => sample.y == line.from.y)
+  rest / F64(left)
+}
 
-    // Short strokes may take 1% of the light, and a unit's length is off by up to 1/256.
-    expect count >= 1 and share * 0.985 - 1.0 < F64(count) < share * 1.005 + 2.0
-    expect share >= 1.0 or count <= 2
+// Each run is on a row of its own, so that its samples can be told apart, and is cut at random.
+test "each run gets its share, evenly spaced, whatever the mix of lengths and however it's cut" (
+  sizes: List<u16>,
+  seed: Int,
+  wanted: u8,
+) {
+  var rng = random.new(seed), strokes = List<Stroke>(), lengths = List<F64>()
+  widths = [1].list() + sizes.first_items(40).map(size => max(Int(size) >> rng.below(12), 1))
+  for row, width in widths {
+    var cuts = (List.filled_by(rng.below(60), _ => rng.below(width)) + [0, width]).sorted()
+    cuts.dedup()
+    for i in 1..cuts.size {
+      strokes.push(stroke(cuts[i - 1] - 32_768, row, cuts[i] - 32_768, row))
+    }
+
+    lengths.push(F64(width) + F64(cuts.size - 1) / 256.0)  // Each stroke measures a tick long.
+  }
+
+  samples = samples_for(strokes, 8 * Int(wanted) + 1)
+  needed = (lengths.sum(length => max(length, 512.0)) / 512.0).ceil()
+  expect F64(samples.size) == max(F64(8 * Int(wanted) + 1), needed)
+
+  // The real spacing is less than a tick wider than this, since short runs take whole ticks.
+  step = plain_step(lengths, samples.size)
+  widest = step + 1.0 / 256.0
+  for row, length in lengths {
+    places = samples.filter(sample => sample.y == row).map(sample => F64(sample.x) + 32_768.0)
+    count = F64(places.size)
+    if length < step {
+      expect count == 1.0 or count == 2.0
+      continue
+    }
+
+    // Rounding moves a sample by half a unit, and the ticks of 60 strokes by less than a quarter.
+    expect count >= 1.0 and length / widest - 1.0 < count < length / step + 1.0 + 1e-9
+    expect places[0] <= widest + 0.5 and F64(widths[row]) - places[places.size - 1] <= widest + 0.5
+    for k in 1..places.size {
+      expect step - 1.25 <= places[k] - places[k - 1] <= widest + 1.0
+    }
   }
 }

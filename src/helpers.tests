@@ -1,6 +1,7 @@
 // Shapes that several modules' tests use.
+import math { tau }
 import random
-import ./drawing { Drawing }
+import ./drawing { Drawing, Polyline }
 import ./geometry { Point, Stroke }
 import ./wav
 
@@ -27,6 +28,20 @@ pub fn scribble(seed: Int, count: Size, spread: Spread) -> Drawing {
 
   Drawing.of(paths + [[point(0, 0), point(reach, 1)]]) else panic("the last path is a stroke")
 }
+
+// Returns a heart that nearly fills the screen, in this many strokes.
+pub fn heart(count: Size) -> Polyline {
+  List.filled_by(count + 1, i => {
+    t = tau * F64(i % count) / F64(count)
+    x = 16.0 * t.sin().powi(3)
+    y = 13.0 * t.cos() - 5.0 * (2.0 * t).cos() - 2.0 * (3.0 * t).cos() - (4.0 * t).cos()
+    point(whole(1900.0 * x), whole(1900.0 * y))
+  })
+}
+
+fn whole(number: F64) -> Int { number.round().to_int() else panic("it's finite") }
+
+pub fn dot(x: Int, y: Int) -> Polyline { [point(x, y), point(x + 1, y)] }
 
 pub fn wav_file(samples: [Point], rate: wav.Rate = 48_000) -> List<u8> {
   wav.header(rate, samples.size) + wav.pack(samples)

@@ -5,7 +5,7 @@ import server/scenarios {
   CommandResult, HostProcess, start_command, check_all_or_nothing, read_file, read_file_bytes,
   run_command,
 }
-import ./helpers { Spread, point, scribble, wav_file }
+import ./helpers { Spread, dot, heart, point, scribble, wav_file }
 
 const kite = "0,0 2,3 0,4 -2,3 0,0 0,-2\n"
 
@@ -41,6 +41,46 @@ test "the saved file is the rendered loop, over and over" (seed: Int, spread: Sp
     command = "sound - -o a.wav --rate 8000 --refresh 9 --length 0.3s"
     expect run_command(command, input: text).exit_code == 0
     expect read_file_bytes("a.wav") == wav_file(samples, 8000)
+  })
+}
+
+fn expect_report(paths: [Polyline], options: Str, words: Str) {
+  result = run_command("sound - -o out.wav {options}", input: drawing.format(paths))
+  expect result.exit_code == 0 and result.stdout == "" and result.stderr.contains(words)
+}
+
+test "short strokes don't slow the loop" with scenarios {
+  cut_line = List.filled_by(101, i => point(i - 30_000, -30_000)) + [point(30_000, -30_000)]
+  square = cut_line + [point(30_000, 30_000), point(-30_000, 30_000), point(-30_000, -30_000)]
+  with_tool(() => {
+    expect_report([cut_line], "", "500 loops of 1,920 samples")
+    expect_report([square], "--refresh 1000 --length 1s", "205 loops of 469 samples")
+    for count in [100, 800, 3000, 20_000] {
+      expect_report([heart(count)], "--length 20ms", "1 loop of 1,920 samples (20.0 ms)")
+    }
+  })
+}
+
+test "a dot takes one step of the loop" with scenarios {
+  square = [(-1, -1), (1, -1), (1, 1), (-1, 1), (-1, -1)].map(((x, y)) => {
+    point(30_000 * x, 30_000 * y)
+  })
+
+  grid = List.filled_by(200, i => dot(i / 10 * 2000 - 19_000, i % 10 * 2000 - 9000))
+  line = [point(-25_500, 100), point(25_500, 100)].list()
+  row = List.filled_by(50, i => [point(1300 * i - 32_000, 0), point(1300 * i - 32_000, 1)].list())
+  with_tool(() => {
+    expect_report([square] + grid, "", "500 loops of 1,920 samples")
+    expect_report([line] + row, "--rate 1000 --length 1s", "7 loops of 150 samples")
+    expect_report([line] + row, "--rate 7550 --length 1s", "50 loops of 151 samples")
+  })
+}
+
+test "a stroke that's listed twice is one, and one that partly overlaps it is another"
+    with scenarios {
+  with_tool(() => {
+    result = run_command("sound - -o out.wav --length 1ms", input: "0,0 4,0\n4,0 0,0\n2,0 6,0\n")
+    expect result.exit_code == 0 and result.stderr.starts_with("2 strokes and")
   })
 }
 

@@ -39,3 +39,24 @@ fn start_of_a_run(strokes: [Stroke]) -> Size {
 
   0
 }
+
+// Whether stroke i is the last of its run, in a list whose runs are whole.
+pub fn ends_at(strokes: [Stroke], i: Int) -> Bool {
+  require 0 <= i < strokes.size
+
+  claim result == is_last(strokes, i)
+
+  i == strokes.size - 1 or strokes[i].to != strokes[i + 1].from
+}
+
+pub spec fn is_last(strokes: [Stroke], i: Int) -> Bool {
+  i == strokes.size - 1 or jumps_after(strokes, i)
+}
+
+// Whether the strokes in start..end are one run, and all of it.
+pub spec fn is_run(strokes: [Stroke], start: Int, end: Int) -> Bool {
+  0 <= start < end <= strokes.size
+    and (start == 0 or is_last(strokes, start - 1))
+    and is_last(strokes, end - 1)
+    and every i in start..end - 1 { not is_last(strokes, i) }
+}

@@ -34,7 +34,7 @@ pub fn render(drawing: Drawing, timing: Timing) -> Sound fails TooLong {
   claim runs.is_same_loop(traced, tour.traced_lines(legs)) and runs.are_whole(traced)
   claim if succeeds { result.one_loop.size == count }
   claim if succeeds { beam.is_evenly_spaced(result.one_loop, traced, spans) }
-  claim if succeeds { beam.follows(result.one_loop, drawn) }
+  claim if succeeds { beam.stays_on(result.one_loop, drawn) }
 
   // It's repeated just often enough, and is refused only if a WAV file can't hold that.
   claim if succeeds {

@@ -17,6 +17,12 @@ test "a sound that a WAV file can't hold is refused" {
   expect square_sound(1_000_000_000, 1_000_000, 100_000_000h) fails TooLong
 }
 
+test "a dot counts as one step, even if the tour begins in the middle of it" {
+  picture = drawing.parse("1,900 2,900\n0,900 1,900\n-25500,0 25500,0")
+  one_loop = render(picture, Timing { rate: 1, refresh: 1, length: 1s }).one_loop
+  expect one_loop.size == 101 and one_loop.count(sample => sample.y > 0) == 1
+}
+
 test "the file holds the same loop over and over, so nothing drifts" (
   seed: Int,
   count: u8,

@@ -186,10 +186,12 @@ def check_curve():
     way = math.copysign(1, sum(moves))
     assert round(way * sum(moves) / total) == 1 and min(way * move for move in moves) >= 0
 
-    # Short strokes slow the beam down, but nowhere is it more than 1% faster than its average.
+    # The pace is even, and short strokes don't slow it. Each stroke's length is off by up to a tick.
+    assert len(samples) == 1920
     for run_size in [1, 10, 100]:
         for k in range(len(moves)):
-            assert way * sum(moves[k : k + run_size]) <= 1.01 * step * run_size + 2 * ROUNDING
+            moved = way * sum((moves + moves)[k : k + run_size])
+            assert abs(moved / step - run_size) <= run_size * 0.0002 + 2 * ROUNDING / step
 
     # A sample at a junction may belong to either stroke.
     at_most = collections.Counter(itertools.chain(*under))
@@ -197,8 +199,8 @@ def check_curve():
     shares = [math.dist(*stroke) / step for stroke in strokes]
     assert sum(share < 1 for share in shares) >= 100, "the flower has strokes shorter than a step"
     for index, share in enumerate(shares):
-        assert at_most[index] >= max(math.floor(share / 1.01), 1), "no stroke is dim"
-        assert at_least[index] <= (2 if share < 1 else math.ceil(share)), "no stroke is bright"
+        assert at_most[index] >= math.floor(share), "no stroke is dim"
+        assert at_least[index] <= math.ceil(share), "no stroke is bright"
 
 
 def check_long_strokes():

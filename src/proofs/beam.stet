@@ -1,20 +1,6 @@
 // The lemmas behind beam.stet's claims.
 part of beam
 
-// This is why a binary search finds the widest step.
-proof fn narrower_steps_are_allowed(lengths: [Int], limit: Int, step: Int) {
-  require 1 < step <= limit
-
-  claim is_allowed(lengths, step) == (step <= widest_allowed(lengths, limit))
-
-  if step < limit { narrower_steps_are_allowed(lengths, limit - 1, step) }
-}
-
-proof fn stretching_adds_padding(lengths: [Int], step: Int) {
-  claim lengths.map(length => max(length, step)).sum()
-    == lengths.sum() + lengths.sum(length => max(step - length, 0))
-}
-
 // The ruler's additions keep up with the division in `mark_at`.
 proof fn next_mark(ruler: Ruler, marks: Int) {
   require marks >= 0 and ruler.has_made(marks)
@@ -54,18 +40,4 @@ proof fn count_in_range(first: Int, last: Int, count: Int) {
   require 0 <= first <= last and count >= 0
 
   claim range_list(0, count).count(k => first <= k < last) == min(last, count) - min(first, count)
-}
-
-// The spacing, which is `total / count`, is between half a step and a step. The one exception is a
-// step of one tick, which no stroke is shorter than.
-proof fn spacing_is_near_step(strokes: [Stroke], wanted: SampleCount) {
-  require strokes.size > 0
-
-  spec step = step_for(strokes, wanted)
-  spec total = spans_for(strokes, wanted).sum()
-  spec count = count_for(strokes, wanted)
-  claim total <= count * step
-  claim step == 1 or count * step <= 2 * total
-
-  stretching_adds_padding(lengths_of(strokes), step)
 }

@@ -1,6 +1,7 @@
+import graph { UnionFind }
 import random
 import ./drawing
-import ./helpers { point, wav_file }
+import ./helpers { heart, point, wav_file }
 import ./sound
 
 fn exposed(samples: [Point], side: Side) -> Scope {
@@ -101,6 +102,42 @@ test "every stroke is fully bright, whatever else is in the drawing" (
   if has_line {
     for x in -29_000..29_000 by 100 { expect screen.is_bright_at(point(x, -20_000)) }
   }
+}
+
+// Returns how many separate patches the fully bright dots make. Dots touch at their corners too.
+fn Scope.bright_patches(self) -> Int {
+  var patches = UnionFind.new(), count = @dots.count(dot => dot == 1.0)
+  for at, dot in @dots {
+    if dot < 1.0 { continue }
+    for next in [at + 1, at + @side - 1, at + @side, at + @side + 1] {
+      if @dots[next] == 1.0 and patches.union(at, next) { count -= 1 }
+    }
+  }
+
+  count
+}
+
+type CurveSize = Int where 100 <= it <= 5000
+type TestSide = Int where 32 <= it <= 400
+
+test "a fine curve is unbroken, at any spacing" (
+  strokes: CurveSize,
+  wanted: LoopSize,
+  side: TestSide,
+) {
+  // The heart is cut open, so that any break would leave it in two pieces.
+  curve = drawing.Drawing.of([heart(strokes)[strokes / 10..].list()]) else panic("it has strokes")
+  one_loop = sound.render(curve, sound.Timing { rate: wanted, refresh: 1, length: 1us }).one_loop
+  expect exposed(one_loop, side).bright_patches() == 1
+}
+
+test "dots around a fine curve are fully bright, and so is all of the curve" {
+  dots = heart(200)[..200].map(place => helpers.dot(Int(place.x) * 21 / 20, Int(place.y) - 300))
+  picture = drawing.Drawing.of([heart(3000)] + dots) else panic("it has strokes")
+  one_loop = sound.render(picture, sound.Timing { rate: 96_000, refresh: 50, length: 1us }).one_loop
+  screen = exposed(one_loop, 128)
+  expect one_loop.size == 1920
+  for stroke in picture.fitted().strokes { expect screen.is_bright_at(stroke.from) }
 }
 
 test "the trace fades, and silence is a dot in the middle" {

@@ -1,8 +1,12 @@
 # Notes
 
 ## Open questions
-- **Should Ctrl-C clean up a sound that's being saved?** Here it leaves a hidden file beside the
-  output, which can be gigabytes, until the next save to that name removes it.
+- **Should jumps keep away from the middle of a line?** A jump can leave from any point that's
+  listed on a line, and ends the run there. So dots that are closer to a finely cut line than to
+  each other, and less than a step apart, chop it into short runs, and each of those counts as a
+  step. A line with 300 dots beside it, 100 units apart, needs 418 samples when it's whole, and 658
+  when it's cut every 100 units. That follows the rule for runs, but strains rule 9. Avoiding it
+  would take longer jumps, so the route is still planned with no regard to it.
 
 ## Rules that must always hold
 A *run* is all that the beam traces between one jump and the next, or the whole loop if there's no
@@ -20,6 +24,7 @@ jump. A *step* is the distance between two samples along a run.
    measured along its run.
 9. Cutting a line into more strokes doesn't make it brighter, beyond rounding. Only the length of
    the runs, and how many are shorter than a step, can slow the loop.
+10. A save that I stop leaves the folder with the whole new sound or just as it was.
 
 ## Other rules
 - Strokes meet only where they share an end point. Strokes that cross are separate pieces.
@@ -43,6 +48,12 @@ jump. A *step* is the distance between two samples along a run.
   WAV file's 4 GB is refused.
 - The sound file is saved whole or not at all, and never over the drawing that it's made from. It
   isn't written to a terminal, and `--out` can name no device but /dev/null.
+- Ctrl-C, a request to terminate or a hangup ends `sound` at any time, quietly and by that signal,
+  unless it was ignored at the start, as under nohup. During a save it first removes the unfinished
+  file. If the disk is already flushing that, the command ends when the flush does. What has gone to
+  a pipe or to standard output isn't taken back.
+- A save that's killed outright, or by a second Ctrl-C while the disk is stuck, leaves a hidden file
+  until the next save to that name.
 - A message is drawn in capitals, and broken only at spaces. One that doesn't fit, or has a
   character that the font lacks, is refused. With no `--seed`, the card is random and its seed is
   reported.

@@ -1,8 +1,11 @@
 // The command line. Only this module reads and writes files.
 import cli
 import io
+import sockets
 import system
+import tasks
 import terminal
+import unix
 import ./card
 import ./display
 import ./drawing { Drawing, Polyline }
@@ -51,6 +54,12 @@ const default_fade = 150ms
 
 // The screen's height when there's no terminal to fit.
 const default_rows = 32
+
+// A save looks for a signal this often, which is about every millisecond.
+const bytes_between_checks = 1 << 20
+
+// If the disk is so stuck that a stopped save takes longer than this, the signal ends it anyway.
+const cleanup_time = 30s
 
 type Length = Duration where it > 0s, "must be more than 0s"
 type Refresh = Int where it >= 1
@@ -138,15 +147,45 @@ fn write_sound(file: cli.FileOrDash?, options: SoundOptions) fails Failure {
     fail :bad_input("the sound would be over 4 GB, which is more than a WAV file can hold")
   }
 
-  io.save_or_print(options.out.path(), add => rendered.write(add)) catch e {
-    fail :write_failed(e.unquoted())
-  }
+  stopped_by = save(rendered, options.out.path()) catch e { fail :write_failed(e.unquoted()) }
+  if stopped_by is some(signal) { return Signals.exit_with_signal(signal) }
 
   io.print_error(summary(rendered))
   if rendered.loop_seconds() > default_fade.float_seconds() {
     fade = (3.0 * rendered.loop_seconds()).to_fixed(1)
     io.print_error("a loop outlasts the glow, so show it with --still or --fade {fade}s")
   }
+}
+
+// Returns the signal that came during the save, if any. The file is then whole, or as it was.
+fn save(rendered: Sound, out: Path?) -> unix.SignalKind? fails io.Error {
+  if out is some(path) and io.stat(path)?.kind is none | some(:file) {
+    (_, received) = sockets.until_signal([:int, :term, :hup], cleanup_time, () => {
+      save_until_canceled(rendered, path) catch io.Error { reason: :canceled, .. } {}
+    })
+
+    return received
+  }
+
+  // A pipe leaves nothing to remove. It can also block, and a signal that's caught would then wait.
+  io.save_or_print(out, add => rendered.write(add))
+  none
+}
+
+// A write doesn't notice a cancel, so this looks for one between pieces. A save that fails removes
+// its unfinished file.
+fn save_until_canceled(rendered: Sound, path: Path) fails io.Error {
+  var unchecked_bytes = 0
+  io.save_or_print(path, add => rendered.write(bytes => {
+    for piece in bytes.chunks(bytes_between_checks) {
+      add(piece)
+      unchecked_bytes += piece.size
+      if unchecked_bytes >= bytes_between_checks {
+        if not tasks.yield_now() { fail io.error(path, :canceled) }
+        unchecked_bytes = 0
+      }
+    }
+  }))
 }
 
 fn show(file: cli.FileOrDash, options: ShowOptions) fails Failure {

@@ -18,7 +18,11 @@ pub type Sound {
   pub readonly loops: Size,
   pub readonly stroke_count: Size,
   pub readonly jump_count: Size,
+
+  // A huge loop takes seconds to pack, and a save couldn't be stopped while it did that.
+  packed: List<u8>,
 } where one_loop.size >= 1 and loops >= 1 and one_loop.size * loops <= wav.max_samples
+  claim @packed == wav.pack(@one_loop)
 
 pub data TooLong {}
 
@@ -54,7 +58,8 @@ pub fn render(drawing: Drawing, timing: Timing) -> Sound fails TooLong {
     else fail TooLong {}
   loops = timing.loops_of(one_loop.size) else fail TooLong {}
   jump_count = route.legs.size - strokes.size
-  Sound { rate: timing.rate, one_loop, loops, stroke_count: strokes.size, jump_count }
+  packed = wav.pack(one_loop)
+  Sound { rate: timing.rate, one_loop, loops, stroke_count: strokes.size, jump_count, packed }
 }
 
 // Returns the fewest samples that a loop can have without coming round too often.
@@ -88,8 +93,7 @@ pub fn Sound.loop_seconds(self) -> F64 { F64(@one_loop.size) / F64(@rate) }
 // Passes the file to `add` in pieces, so that only one loop is ever in memory.
 pub fn Sound.write<E>(self, add: fn([u8]) fails E) {
   add(wav.header(@rate, @size()))
-  packed = wav.pack(@one_loop)
-  for _ in 0..@loops { add(packed) }
+  for _ in 0..@loops { add(@packed) }
 }
 
 // This is here for its claim: what `write` passes on reads back as whole loops and nothing else.

@@ -133,10 +133,15 @@ spec fn runs_within(strokes: [Stroke], count: Int) -> [Int] {
 
 // The distance from the start of stroke i's run to the end of that stroke.
 spec fn run_so_far(strokes: [Stroke], i: Int) -> Int {
+  run_before(strokes, i) + if strokes.get(i) is some(stroke) { Int(length_of(stroke)) } else { 0 }
+}
+
+// The same, to the start of that stroke.
+spec fn run_before(strokes: [Stroke], i: Int) -> Int {
   claim result >= 0
 
-  if not 0 <= i < strokes.size { return 0 }
-  length_of(strokes[i]) + if runs.is_last(strokes, i - 1) { 0 } else { run_so_far(strokes, i - 1) }
+  if not 0 < i <= strokes.size or runs.is_last(strokes, i - 1) { return 0 }
+  run_before(strokes, i - 1) + length_of(strokes[i - 1])
 }
 
 spec fn step_for(strokes: [Stroke], wanted: SampleCount) -> Int {
@@ -167,22 +172,85 @@ pub proof fn spacing_is_fair(strokes: [Stroke], wanted: SampleCount) {
 
   // The loop is as long as its runs, each counted as at least a step, however they're cut up.
   claim total == run_lengths(strokes).sum(length => max(length, step))
+
+  spec lengths = run_lengths(strokes)
+  spans_add_up(strokes, step, strokes.size)
+  prove total == lengths.sum(length => max(length, step))
+  prove covers(lengths, count, 512 * 256)
+  narrowest_step_just_covers(lengths, count, 512 * 256)
+  sum_le(lengths, length => max(length, step - 1), length => max(length, step))
+  prove lengths.size > 0
+  prove total > 0
 }
 
-// No part of a run is brighter or dimmer than the others by a whole sample.
-pub proof fn light_is_shared_fairly(strokes: [Stroke], wanted: SampleCount, start: Int, end: Int) {
-  require 0 <= start < end <= strokes.size
+// No stretch of the loop is brighter or dimmer than the rest by a whole sample.
+pub proof fn light_is_shared_fairly(strokes: [Stroke], wanted: SampleCount, from: Int, to: Int) {
+  spec total = spans_for(strokes, wanted).sum()
+
+  require strokes.size > 0 and 0 <= from <= to <= total
+
+  spec count = count_for(strokes, wanted)
+  spec lit = marks_between(from, to, count, total)
+
+  // Its share is `count * (to - from) / total`.
+  claim (lit - 1) * total < count * (to - from) < (lit + 1) * total
+
+  spacing_is_fair(strokes, wanted)
+  marks_match_share(from, to, count, total)
+}
+
+// A run takes up its true length, stroke by stroke, unless all of it is shorter than the spacing.
+// Then it takes up a step. The spacing can be a little less than that, so a second sample may fit.
+pub proof fn only_short_runs_stretch(strokes: [Stroke], wanted: SampleCount, start: Int, end: Int) {
+  require runs.is_run(strokes, start, end)
 
   spec spans = spans_for(strokes, wanted)
-  spec total = spans.sum()
-  spec count = count_for(strokes, wanted)
-  spec lit = marks_between(spans[..start].sum(), spans[..end].sum(), count, total)
+  spec (total, count) = (spans.sum(), count_for(strokes, wanted))
+  spec (from, to) = (spans[..start].sum(), spans[..end].sum())
+  spec length = lengths_of(strokes)[start..end].sum()
+  claim run_lengths(strokes).has(length)
+  claim 0 <= from and to == from + max(length, step_for(strokes, wanted)) and to <= total
+  claim if length * count >= total {
+    every i in start..end { spans[i] == length_of(strokes[i]) }
+  }
 
-  // The share of the strokes in start..end is `count * spans[start..end].sum() / total`.
-  claim (lit - 1) * total < count * spans[start..end].sum() < (lit + 1) * total
+  claim if length * count < total { 1 <= marks_between(from, to, count, total) <= 2 }
 
-  marks_match_share(spans[..start].sum(), spans[..end].sum(), count, total)
+  spec step = step_for(strokes, wanted)
+  spacing_is_fair(strokes, wanted)
+  run_adds_up(strokes, step, start, end)
+  run_is_listed(strokes, end - 1, strokes.size)
+  prove every i in 0..strokes.size { spans[i] >= 1 }
+  prove to == from + spans[start..end].sum()
+  prove 0 <= from and to <= total
+  prove (length * count < total) == (length < step)
+  marks_match_share(from, to, count, total)
 }
+
+// Nothing is left dark: each place on a run has a sample of that run within one step of it.
+pub proof fn nothing_is_dark(
+  strokes: [Stroke],
+  wanted: SampleCount,
+  start: Int,
+  end: Int,
+  place: Int,
+) {
+  spec spans = spans_for(strokes, wanted)
+
+  require runs.is_run(strokes, start, end) and spans[..start].sum() <= place <= spans[..end].sum()
+
+  spec step = step_for(strokes, wanted)
+  spec from = max(place - step, spans[..start].sum())
+  spec to = min(place + step, spans[..end].sum())
+  claim marks_between(from, to, count_for(strokes, wanted), spans.sum()) >= 1
+
+  spacing_is_fair(strokes, wanted)
+  only_short_runs_stretch(strokes, wanted, start, end)
+  prove to - from >= step
+  marks_match_share(from, to, count_for(strokes, wanted), spans.sum())
+}
+
+spec fn lengths_of(strokes: [Stroke]) -> [Int] { strokes.map(stroke => Int(length_of(stroke))) }
 
 // How many of a loop's samples belong in start..end, by `is_evenly_spaced`.
 spec fn marks_between(start: Int, end: Int, count: Int, total: Int) -> Int {
@@ -204,6 +272,8 @@ fn measure_runs(strokes: [Stroke]) -> List<Int> {
 
   var lengths = List<Int>(), so_far = 0
   for i, stroke in strokes {
+    invariant lengths == runs_within(strokes, i) and so_far == run_before(strokes, i)
+
     so_far += length_of(stroke)
     if runs.ends_at(strokes, i) { lengths.push(replace(edit so_far, 0)) }
   }
@@ -221,7 +291,10 @@ fn choose_step(lengths: [Int], count: SampleCount) -> Ticks {
 
   var too_narrow = 0, enough: Ticks = widest_step
   while enough - too_narrow > 1 {
+    invariant 0 <= too_narrow < narrowest_step(lengths, count, widest_step) <= enough <= widest_step
+
     step = (too_narrow + enough) / 2
+    proof wider_steps_cover(lengths, count, widest_step, step)
     if stretched_total(lengths, step) <= count * step { enough = step } else { too_narrow = step }
   }
 
@@ -234,6 +307,9 @@ fn stretch(strokes: [Stroke], step: Ticks) -> List<Ticks> {
 
   var spans = List<Ticks>(), so_far = 0
   for i, stroke in strokes {
+    invariant spans.size == i and so_far == run_before(strokes, i)
+    invariant every k in 0..i { spans[k] == span_of(strokes, k, step) }
+
     length = length_of(stroke)
     if runs.ends_at(strokes, i) {
       spans.push(max(length, step - so_far))

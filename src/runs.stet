@@ -24,6 +24,7 @@ pub fn made_whole(strokes: [Stroke]) -> List<Stroke> {
   require strokes.size > 0
 
   claim is_same_loop(result, strokes) and are_whole(result)
+  claim is_permutation(result, strokes)
 
   start = start_of_a_run(strokes)
   strokes[start..] + strokes[..start]

@@ -50,10 +50,11 @@ pub fn render(drawing: Drawing, timing: Timing) -> Sound fails TooLong {
   fitted = drawing.fitted()
   route = tour.plan(fitted)
   toured = route.traced_strokes()
+  strokes = runs.made_whole(toured)
   proof tour.no_stroke_is_lit_twice(route.legs, fitted)
   proof same_strokes(route.legs, toured, fitted.strokes)
+  proof same_in_any_order(strokes, toured, fitted.strokes)
 
-  strokes = runs.made_whole(toured)
   one_loop = beam.sample_loop(strokes, timing.wanted_samples(), wav.max_samples)
     else fail TooLong {}
   loops = timing.loops_of(one_loop.size) else fail TooLong {}
@@ -161,4 +162,10 @@ proof fn same_strokes(legs: [tour.Leg], traced: [Stroke], drawn: [Stroke]) {
   }
 
   claim are_same_lines(traced, drawn)
+}
+
+proof fn same_in_any_order(reordered: [Stroke], traced: [Stroke], drawn: [Stroke]) {
+  require is_permutation(reordered, traced) and are_same_lines(traced, drawn)
+
+  claim are_same_lines(reordered, drawn)
 }

@@ -1,6 +1,80 @@
 // The lemmas behind beam.stet's claims.
 part of beam
 
+// This is why a binary search finds the narrowest step.
+proof fn wider_steps_cover(lengths: [Int], count: Int, limit: Int, step: Int) {
+  require 1 <= step < limit
+
+  claim covers(lengths, count, step) == (step >= narrowest_step(lengths, count, limit))
+
+  if step < limit - 1 {
+    wider_steps_cover(lengths, count, limit - 1, step)
+    if covers(lengths, count, step) { still_covers(lengths, count, step, limit - 1) }
+  }
+}
+
+proof fn still_covers(lengths: [Int], count: Int, step: Int, wider: Int) {
+  require 1 <= step <= wider and covers(lengths, count, step)
+
+  claim covers(lengths, count, wider)
+
+  stretching_is_bounded(lengths, step, wider)
+  prove lengths.size <= count
+}
+
+proof fn stretching_is_bounded(lengths: [Int], step: Int, wider: Int) {
+  require step <= wider
+
+  spec total = lengths.sum(length => max(length, step))
+  claim total >= lengths.size * step
+  claim lengths.sum(length => max(length, wider)) <= total + lengths.size * (wider - step)
+}
+
+proof fn narrowest_step_just_covers(lengths: [Int], count: Int, limit: Int) {
+  require limit >= 1 and covers(lengths, count, limit)
+
+  spec step = narrowest_step(lengths, count, limit)
+  claim covers(lengths, count, step) and (step == 1 or not covers(lengths, count, step - 1))
+}
+
+proof fn spans_add_up(strokes: [Stroke], step: Int, count: Int) {
+  require 0 <= count <= strokes.size
+
+  claim range_list(0, count).sum(i => span_of(strokes, i, step))
+    == runs_within(strokes, count).sum(length => max(length, step)) + run_before(strokes, count)
+
+  if count > 0 { spans_add_up(strokes, step, count - 1) }
+}
+
+proof fn run_adds_up(strokes: [Stroke], step: Int, start: Int, end: Int) {
+  require runs.is_run(strokes, start, end)
+
+  spec spans = range_list(0, strokes.size).map(i => span_of(strokes, i, step))
+  spec length = lengths_of(strokes)[start..end].sum()
+  claim run_so_far(strokes, end - 1) == length and spans[start..end].sum() == max(length, step)
+
+  start_of_run_adds_up(strokes, step, start, end - 1)
+}
+
+proof fn start_of_run_adds_up(strokes: [Stroke], step: Int, start: Int, end: Int) {
+  require 0 <= start <= end < strokes.size and run_before(strokes, start) == 0
+  require every i in start..end { not runs.is_last(strokes, i) }
+
+  spec spans = range_list(0, strokes.size).map(i => span_of(strokes, i, step))
+  claim run_before(strokes, end) == lengths_of(strokes)[start..end].sum()
+  claim run_before(strokes, end) == spans[start..end].sum()
+
+  if start < end { start_of_run_adds_up(strokes, step, start, end - 1) }
+}
+
+proof fn run_is_listed(strokes: [Stroke], last: Int, count: Int) {
+  require 0 <= last < count and runs.is_last(strokes, last)
+
+  claim runs_within(strokes, count).has(run_so_far(strokes, last))
+
+  if last < count - 1 { run_is_listed(strokes, last, count - 1) }
+}
+
 // The ruler's additions keep up with the division in `mark_at`.
 proof fn next_mark(ruler: Ruler, marks: Int) {
   require marks >= 0 and ruler.has_made(marks)

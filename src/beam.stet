@@ -175,11 +175,8 @@ pub proof fn spacing_is_fair(strokes: [Stroke], wanted: SampleCount) {
 
   spec lengths = run_lengths(strokes)
   spans_add_up(strokes, step, strokes.size)
-  prove total == lengths.sum(length => max(length, step))
-  prove covers(lengths, count, 512 * 256)
   narrowest_step_just_covers(lengths, count, 512 * 256)
   sum_le(lengths, length => max(length, step - 1), length => max(length, step))
-  prove lengths.size > 0
   prove total > 0
 }
 
@@ -195,7 +192,6 @@ pub proof fn light_is_shared_fairly(strokes: [Stroke], wanted: SampleCount, from
   // Its share is `count * (to - from) / total`.
   claim (lit - 1) * total < count * (to - from) < (lit + 1) * total
 
-  spacing_is_fair(strokes, wanted)
   marks_match_share(from, to, count, total)
 }
 
@@ -246,7 +242,6 @@ pub proof fn nothing_is_dark(
 
   spacing_is_fair(strokes, wanted)
   only_short_runs_stretch(strokes, wanted, start, end)
-  prove to - from >= step
   marks_match_share(from, to, count_for(strokes, wanted), spans.sum())
 }
 
@@ -308,7 +303,6 @@ fn stretch(strokes: [Stroke], step: Ticks) -> List<Ticks> {
   var spans = List<Ticks>(), so_far = 0
   for i, stroke in strokes {
     invariant spans.size == i and so_far == run_before(strokes, i)
-    invariant every k in 0..i { spans[k] == span_of(strokes, k, step) }
 
     length = length_of(stroke)
     if runs.ends_at(strokes, i) {

@@ -52,7 +52,6 @@ pub fn render(drawing: Drawing, timing: Timing) -> Sound fails TooLong {
   toured = route.traced_strokes()
   strokes = runs.made_whole(toured)
   proof tour.no_stroke_is_lit_twice(route.legs, fitted)
-  proof same_strokes(route.legs, toured, fitted.strokes)
   proof same_in_any_order(strokes, toured, fitted.strokes)
 
   one_loop = beam.sample_loop(strokes, timing.wanted_samples(), wav.max_samples)
@@ -150,20 +149,7 @@ spec fn are_same_lines(traced: [Stroke], drawn: [Stroke]) -> Bool {
     }
 }
 
-// The strokes that a tour traces are the drawing's, though some may be reversed.
-proof fn same_strokes(legs: [tour.Leg], traced: [Stroke], drawn: [Stroke]) {
-  require tour.traces_each_once(legs, drawn)
-  require every line in traced {
-    any leg in legs { leg.stroke is not none and leg.line == line }
-  }
-
-  require every leg in legs {
-    if leg.stroke is not none { traced.has(leg.line) }
-  }
-
-  claim are_same_lines(traced, drawn)
-}
-
+// A loop traces the drawing's strokes wherever it begins, though some may be reversed.
 proof fn same_in_any_order(reordered: [Stroke], traced: [Stroke], drawn: [Stroke]) {
   require is_permutation(reordered, traced) and are_same_lines(traced, drawn)
 

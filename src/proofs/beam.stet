@@ -19,7 +19,6 @@ proof fn still_covers(lengths: [Int], count: Int, step: Int, wider: Int) {
   claim covers(lengths, count, wider)
 
   stretching_is_bounded(lengths, step, wider)
-  prove lengths.size <= count
 }
 
 proof fn stretching_is_bounded(lengths: [Int], step: Int, wider: Int) {

@@ -186,7 +186,7 @@ def check_curve():
     way = math.copysign(1, sum(moves))
     assert round(way * sum(moves) / total) == 1 and min(way * move for move in moves) >= 0
 
-    # The pace is even, and short strokes don't slow it. Each stroke's length is off by up to a tick.
+    # The pace is even, and short strokes don't slow it. A stroke's length is off by up to a tick.
     assert len(samples) == 1920
     for run_size in [1, 10, 100]:
         for k in range(len(moves)):

@@ -1,12 +1,10 @@
 # Notes
 
 ## Open questions
-- **Should jumps keep away from the middle of a line?** A jump can leave from any point that's
-  listed on a line, and ends the run there. So dots that are closer to a finely cut line than to
-  each other, and less than a step apart, chop it into short runs, and each of those counts as a
-  step. A line with 300 dots beside it, 100 units apart, needs 418 samples when it's whole, and 658
-  when it's cut every 100 units. That follows the rule for runs, but strains rule 9. Avoiding it
-  would take longer jumps, so the route is still planned with no regard to it.
+- **Should a shape with `visibility: hidden` or no opacity be skipped?** Only `fill`, `stroke` and
+  `display` were named, so it's drawn, though a browser wouldn't show it.
+- **Should a DOCTYPE's own entities be read?** Some old editors write `xmlns="&ns_svg;"`. Only a
+  DOCTYPE line was asked for, so a picture that uses such an entity is refused as damaged.
 
 ## Rules that must always hold
 A *run* is all that the beam traces between one jump and the next, or the whole loop if there's no
@@ -25,6 +23,15 @@ jump. A *step* is the distance between two samples along a run.
 9. Cutting a line into more strokes doesn't make it brighter, beyond rounding. Only the length of
    the runs, and how many are shorter than a step, can slow the loop.
 10. A save that I stop leaves the folder with the whole new sound or just as it was.
+11. A traced drawing is my picture, with nothing lost or added: after scaling, every point of a
+    drawn outline is within 8 units of a stroke, and every point of a stroke is within 8 units of
+    such an outline.
+12. An outline is never broken: a closed one closes exactly, and no gap opens where two of its
+    curves meet.
+13. Whatever `trace` prints is a drawing that `sound` accepts, with every rule for sounds kept.
+    Given the picture itself, `sound` writes the same bytes.
+14. No picture crashes or hangs the command, however deeply it's nested, and no other file is read
+    for it. A few thousand curves take seconds at most.
 
 ## Other rules
 - Strokes meet only where they share an end point. Strokes that cross are separate pieces.
@@ -39,6 +46,8 @@ jump. A *step* is the distance between two samples along a run.
   measured as the first multiple of 1/256 of a unit that's above its exact length.
 - A whole run that's shorter than the spacing, such as a dot, counts as one step. It gets one
   sample, or two if rounding makes room. Other runs get their share, rounded up or down.
+- Jumps may cut a line into short runs, and each counts as a step. A jump can leave from any point
+  that's listed on a line, so close dots beside a finely cut line can make it brighter.
 - Jumps that lead straight back to where they began don't end a run, since the beam never leaves.
 - A loop has `rate / refresh` samples, rounded up, unless they would then be more than 512 units
   apart, which is 1/128 of the screen. In that case it has the fewest that are no further apart: the
@@ -70,3 +79,24 @@ jump. A *step* is the distance between two samples along a run.
 - The exit code is 1 for input that's refused, 2 for a command line that can't be read, and 3 if
   the sound can't be saved or the terminal fails. It's 101 if a drawing or a still picture can't be
   printed, as on a full disk.
+
+## Other rules for pictures
+- Each outline, which is a shape or one subpath, is one line of the drawing. They're in the file's
+  order, and each runs from its start and in its direction, as SVG defines them.
+- Every corner is kept as the nearest whole point, and a half rounds away from 0. A point that
+  equals the one before is left out. A circle that fills the picture takes at most 400 strokes.
+- An outline that shrinks to one point X,Y is the dot `X,Y X+1,Y`, even if it's closed. `M1 1z`, a
+  polygon of one point and a shape under `scale(0)` are dots.
+- A move alone draws nothing. Nor does a polyline of one point, a second `z`, an arc that ends where
+  it starts, or a rectangle, circle or ellipse with a size that's zero or missing.
+- Where versions of SVG differ, 1.1 decides, so `rx="auto"` is refused. An arc's negative radius
+  counts as positive. But `transform="none"` and a transform on the outer `svg` are accepted.
+- Only a shape is skipped for having no fill or stroke, so `text` or `use` with none is refused.
+  Any value but `none` counts as paint. Whatever is inside a shape is skipped.
+- Nothing in a skipped element is checked, except that it's XML. A group's bad transform is refused
+  only if there's a shape in it that isn't skipped.
+- Numbers are too large if a point is beyond 1e300, or if their rounding might move an outline by
+  more than a unit of the drawing. That happens to a picture that's about ten billion times its own
+  size from 0,0, or that's stretched one way by that much in all, even if it's then squeezed back.
+- A picture is in UTF-8, in UTF-16 with a byte order mark, or in an encoding that it declares and
+  that extends ASCII. A namespace prefix has to be declared.

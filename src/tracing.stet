@@ -1,0 +1,69 @@
+// Scales a picture's outlines to the size of a drawing, and turns them into paths of whole points.
+import ./drawing { Polyline }
+import ./geometry { Point }
+import ./outline { Outline, Vector }
+
+// The longer side of the box around the outlines, in the drawing's units.
+const full_size = 64_000.0
+
+// This leaves room to scale a number without overflow.
+const largest_number = 1e300
+
+pub table Untraceable | message: Str {
+  empty               | "the picture has nothing to draw"
+  one_point           | "the picture is all at one point"
+  too_large           | "the picture's numbers are too large to work with"
+}
+
+// The box around the outlines, in the picture's units.
+data Frame { low: Vector, size: Vector }
+
+pub fn to_paths(outlines: [Outline]) -> List<Polyline> fails Untraceable {
+  frame = Frame.around(outlines)
+  outlines.map(outline => path_of(outline, frame))
+}
+
+fn Frame.around(outlines: [Outline]) -> Frame fails Untraceable {
+  first = outlines.first() else fail :empty
+  var low = first.start, high = first.start
+  for outline in outlines {
+    for point in outline.extremes() {
+      if not (point.x.abs() <= largest_number and point.y.abs() <= largest_number) {
+        fail :too_large
+      }
+
+      low = low.min(point)
+      high = high.max(point)
+    }
+  }
+
+  if low == high { fail :one_point }
+  Frame { low, size: high - low }
+}
+
+// Converts a distance to the drawing's units. Dividing last keeps a whole answer exact.
+fn Frame.scaled(self, offset: Vector) -> Vector {
+  offset.map(length => length * full_size / max(@size.x, @size.y))
+}
+
+fn Frame.nearest_point(self, place: Vector) -> Point {
+  from_middle = @scaled(place - @low - @size.scale(0.5))
+  Point { x: coordinate(from_middle.x), y: coordinate(-from_middle.y) }
+}
+
+fn coordinate(length: F64) -> i16 {
+  i16(length.round().to_int() else panic("an outline is inside its frame"))
+}
+
+fn path_of(outline: Outline, frame: Frame) -> Polyline {
+  start = frame.nearest_point(outline.start)
+  var path: Polyline = [start]
+  for segment in outline.segments { go_to(edit path, frame.nearest_point(segment.to)) }
+  if outline.is_closed { go_to(edit path, start) }
+  if path.size == 1 { path.push(Point { x: start.x + 1, y: start.y }) }
+  path
+}
+
+fn go_to(edit path: Polyline, point: Point) {
+  if path.last() != point { path.push(point) }
+}

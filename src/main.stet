@@ -12,11 +12,13 @@ import ./drawing { Drawing, Polyline }
 import ./player
 import ./scope { Scope }
 import ./sound { Sound, Timing }
+import ./svg
 import ./wav { Recording }
 
 // Turns a line drawing into a sound that draws it on an oscilloscope.
 type Command =
-  | draw(CardOptions)  // make up a valentine, and print it as a drawing
+  | draw(CardOptions)               // make up a valentine, and print it as a drawing
+  | trace(picture: cli.FileOrDash)  // print an SVG picture's outlines as a drawing
   // write a drawing, or a new valentine, as a WAV file
   | sound(drawing: cli.FileOrDash?, SoundOptions)
   | show(sound: cli.FileOrDash, ShowOptions)  // play a WAV file into the oscilloscope
@@ -86,6 +88,7 @@ fn report(exit_code: u8, message: Str) -> u8 {
 fn run(command: Command) fails Failure {
   match command {
     :draw(options) => draw(options)
+    :trace(file) => Console.print(drawing.format(trace_picture(file, read_input(file))).trim_end())
     :sound(file, options) => write_sound(file, options)
     :show(file, options) => show(file, options)
   }
@@ -101,6 +104,10 @@ fn make_card(options: CardOptions) -> (List<Polyline>, Int) fails Failure {
   seed = options.seed else Random.below(1_000_000)
   paths = card.make(options.message else "BE MINE", seed) catch e { fail :bad_input(e.text()) }
   (paths, seed)
+}
+
+fn trace_picture(file: cli.FileOrDash, bytes: [u8]) -> List<Polyline> fails Failure {
+  svg.trace(bytes) catch e { fail :bad_input("{file.text()}: {e.text()}") }
 }
 
 fn choose_drawing(named: cli.FileOrDash?, options: SoundOptions) -> Drawing fails Failure {

@@ -3,7 +3,7 @@ import tasks
 import extra/tui
 import server/scenarios {
   CommandResult, HostProcess, start_command, check_all_or_nothing, read_file, read_file_bytes,
-  run_command,
+  run_command, write_file,
 }
 import ./helpers { Spread, dot, heart, point, scribble, wav_file }
 
@@ -254,5 +254,28 @@ test "a message that can't be used is refused" with scenarios {
       == refusal(1, "the font has no ë (it has A-Z, 0-9 and ! ? . , ' - + & ♥)")
     expect run_command("sound kite -m Hi -o a.wav")
       == refusal(1, "--message and --seed make up a drawing, so they can't be used with one")
+  })
+}
+
+test "a picture is traced, from a file or a pipe" with scenarios {
+  picture = `<svg xmlns="http://www.w3.org/2000/svg" viewBox="0 0 100 100">`
+    + `<polygon points="0,0 40,0 20,30"/><rect x="15px" y="5" width="10" height="5"/></svg>`
+  stdout = "-32000,24000 32000,24000 0,-24000 -32000,24000\n"
+    + "-8000,16000 8000,16000 8000,8000 -8000,8000 -8000,16000\n"
+  with_tool(() => {
+    write_file("kite.svg", picture + "\n")
+    expect run_command("trace kite.svg") == CommandResult { stdout }
+    expect run_command("trace -", input: picture) == CommandResult { stdout }
+  })
+}
+
+test "a picture that can't be traced is refused, and nothing is printed" with scenarios {
+  with_tool(() => {
+    expect run_command("trace none") == refusal(1, "none: no such file or folder")
+    expect run_command("trace -", input: `<svg><line x2="9"/><text>Be mine</text></svg>`)
+      == refusal(1, "-: line 1: <text> can't be traced, so convert it to paths")
+    expect run_command("trace -", input: "<svg/>")
+      == refusal(1, "-: the picture has nothing to draw")
+    expect run_command("trace").exit_code == 2
   })
 }

@@ -17,6 +17,4 @@ pub fn Outline.through(points: [Vector], is_closed: Bool) -> Outline? {
 }
 
 // Returns points of the outline, which include the furthest in each direction.
-pub fn Outline.extremes(self) -> List<Vector> {
-  [@start] + @segments.map(segment => segment.to)
-}
+pub fn Outline.extremes(self) -> List<Vector> { [@start] + @segments.map(segment => segment.to) }

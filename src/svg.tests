@@ -1,0 +1,91 @@
+// Returns the drawing, or the reason why there's none.
+fn outcome(file: [u8]) -> Text {
+  drawing.format(trace(file)) catch e { e.text() }
+}
+
+fn traced(contents: Str) -> Text { outcome("<svg>{contents}</svg>") }
+
+const dash = `<line x2="1"/>`
+const dash_drawing = "-32000,0 32000,0\n"
+
+test "each shape runs from its start, in the file's order" {
+  shapes = """
+    <rect x="-2" y="-1" width="4" height="2px"/>
+    <a><g><line x1="1" y1="1" y2="-1"/></g></a>
+    <polyline points="0,0 1,0 1,1"/>
+    <polygon points="0,0 -1,0 -1-1"/>
+    """
+  expect traced(shapes).lines() == [
+    "-32000,16000 32000,16000 32000,-16000 -32000,-16000 -32000,16000",
+    "16000,-16000 0,16000",
+    "0,0 16000,0 16000,-16000",
+    "0,0 -16000,0 -16000,16000 0,0",
+  ]
+}
+
+test "a shape with no size or no strokes draws nothing, and doesn't count for the box" {
+  nothing = each(
+    `<rect x="9" width="0" height="5"/>`,
+    `<rect x="9" width="5"/>`,
+    `<polygon/>`,
+    `<polygon points=" "/>`,
+    `<polyline points="9,9"/>`,
+  )
+  expect traced(dash + nothing) == dash_drawing
+  expect traced(nothing) == "the picture has nothing to draw"
+}
+
+test "a shape of no length is a dot" {
+  dot = each(`<line/>`, `<polygon points="0,0"/>`, `<polyline points="0,0 0,0"/>`)
+  expect traced(dash + dot) == dash_drawing + "-32000,0 -31999,0\n"
+  expect traced(dot + dot) == "the picture is all at one point"
+}
+
+test "any other element is skipped, with all that's inside it" {
+  inside = `<g><line y2="9"/><text/></g><rect width="-1"/>`
+  name = each("defs", "symbol", "clipPath", "mask", "Line", "e:g", "e:line", "e:text", "polygon")
+  expect outcome(`<svg xmlns:e="urn:e">` + "<{name}>{inside}</{name}>{dash}</svg>") == dash_drawing
+}
+
+test "an element is SVG's by its namespace, and an attribute by having none" {
+  file = each(
+    `<svg xmlns="NS"><line x2="1"/><line xmlns="urn:e" y2="1"/><text xmlns=""/></svg>`,
+    `<s:svg xmlns:s="NS"><s:line x2="1"/></s:svg>`,
+    `<svg xmlns:e="urn:e"><line xmlns="NS" e:x2="9mm" x2="&#49;" e:y2="1"/></svg>`,
+  )
+  expect outcome(file.replace("NS", svg_namespace)) == dash_drawing
+}
+
+test "what can't be traced is refused by name" {
+  name = each("text", "image", "use", "switch", "foreignObject", "svg")
+  expect traced("{dash}\n<g><{name}/></g>")
+    == "line 2: <{name}> can't be traced, so convert it to paths"
+}
+
+test traced {
+  `<polygon points="0,0 4,0 2"/>` => `line 1: <polygon>: "points" can't be read`
+  `<rect width="0" height="-1"/>` => `line 1: <rect>: "height" is negative`
+  `<line x2="1" y1="2mm"/>`       => `line 1: <line>: "y1" is in a unit other than px`
+  `<line x2="1e999"/>`            => `line 1: <line>: "x2" has a number that's too large to work with`
+}
+
+test "XML that's damaged is refused, even where it's skipped" {
+  flaw =
+    each("<g>", "</g>", "<defs><a></b></defs>", "<g a=1/>", `<g a="" a=""/>`, "&", "</svg><svg>")
+  expect trace("<svg>{dash}{flaw}</svg>") fails :damaged(_)
+}
+
+test "a picture that's cut short anywhere is refused" {
+  file = `<?xml version="1.0"?><!DOCTYPE svg SYSTEM "a.dtd"><svg><!-- b --><line x2="1"/></svg>`
+  expect outcome(file) == dash_drawing
+  for size in 0..file.size { expect trace(file.bytes[..size]) fails :damaged(_) }
+}
+
+test "a DOCTYPE's entities are never expanded" {
+  entity = each(`"1"`, `SYSTEM "other.txt"`)
+  expect trace("<!DOCTYPE svg [<!ENTITY e {entity}>]><svg>{dash}&e;</svg>") fails :damaged(_)
+}
+
+test "other XML is refused" {
+  expect trace(each("<html><svg/></html>", dash, `<svg xmlns="urn:e"/>`)) fails :not_svg
+}

@@ -1,7 +1,5 @@
 // The outlines of a picture, in its own units, with y going down.
-import vectors { Vec2 }
-
-pub type Vector = Vec2<F64>
+import ./transform { Transform, Vector }
 
 // Each segment begins where the one before it ends, so an outline can't have a gap. A closed one
 // then goes straight back to its start.
@@ -14,6 +12,11 @@ pub fn Outline.through(points: [Vector], is_closed: Bool) -> Outline? {
   start = try points.first()
   if points.size == 1 and not is_closed { return none }
   Outline { start, segments: points[1..].map(to => Segment { to }), is_closed }
+}
+
+pub fn Outline.transformed(self, transform: Transform) -> Outline {
+  segments = @segments.map(segment => Segment { to: transform.apply(segment.to) })
+  Outline { start: transform.apply(@start), segments, is_closed: @is_closed }
 }
 
 // Returns points of the outline, which include the furthest in each direction.

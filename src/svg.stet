@@ -3,14 +3,18 @@ import scan
 import xml
 import ./drawing { Polyline }
 import ./outline { Outline }
+import ./svg_numbers { Flaw }
 import ./svg_shapes { BadAttribute, Shape }
+import ./svg_transform
 import ./tracing { Untraceable }
+import ./transform { Transform }
 
 pub type Refusal =
   | damaged(reason: Text)
   | not_svg
   | unsupported(Element)
   | bad_shape(Element, BadAttribute)
+  | bad_group(shape: Element, group: Element, Flaw)
   | untraceable(Untraceable)
 
 pub data Element { name: Text, line: Int }
@@ -22,9 +26,15 @@ pub Refusal is Shown {
       :not_svg => "it isn't an SVG picture"
       :unsupported(element) => "{element.label()} can't be traced, so convert it to paths"
       :bad_shape(element, bad) => "{element.label()}: \"{bad.name}\" {bad.flaw.message}"
+      :bad_group(shape, group, flaw) =>
+        "{group.label()} around a <{shape.name}>: \"transform\" {flaw.message}"
       :untraceable(reason) => reason.message
     }
   }
+}
+
+fn Element.at(tag: xml.Reader, lines: scan.LineIndex) -> Element {
+  Element { name: tag.local_name, line: lines.line_at(tag.tag_offset()) }
 }
 
 fn Element.label(self) -> Text { "line {@line}: <{@name}>" }
@@ -40,6 +50,9 @@ const xml_limits = xml.Limits {
 
 type Role = group | shape(Shape) | unsupported | skipped
 
+// A group's bad transform only matters if something in it is drawn.
+type Placement = placed(Transform) | misplaced(Element, Flaw)
+
 pub fn trace(file: [u8]) -> List<Polyline> fails Refusal {
   text = file.utf8() else fail :damaged("it isn't UTF-8")
   outlines = drawn_outlines(text) catch xml.ParseError(e) { fail Refusal.damaged("{e}") }
@@ -54,16 +67,22 @@ fn drawn_outlines(text: Str) -> List<Outline> fails Refusal | xml.ParseError {
     fail Refusal.not_svg
   }
 
+  // The open groups are kept in a list, since recursion would limit how deeply they can nest.
+  lines = scan.LineIndex.new(text)
+  var groups = [placement_in(:placed(Transform.identity()), reader, lines)].list()
   while reader.next() is some(event) {
+    if event is :close { _ = groups.pop() }
     if event is not :open { continue }
 
+    outer = groups.last() else panic("XML has one root")
     is_svg = reader.uri == svg_namespace or reader.uri == root_namespace
     match if is_svg { role_of(reader.local_name) } else { Role.skipped } {
-      :group => continue
-      :shape(shape) => outlines += svg_shapes.outlines(shape, reader) catch bad {
-        fail Refusal.bad_shape(element_at(reader, text), bad)
+      :group => {
+        groups.push(placement_in(outer, reader, lines))
+        continue
       }
-      :unsupported => fail Refusal.unsupported(element_at(reader, text))
+      :shape(shape) => outlines += placed_outlines(shape, outer, reader, lines)
+      :unsupported => fail Refusal.unsupported(Element.at(reader, lines))
       :skipped => {}
     }
 
@@ -71,6 +90,35 @@ fn drawn_outlines(text: Str) -> List<Outline> fails Refusal | xml.ParseError {
   }
 
   outlines
+}
+
+fn placement_in(outer: Placement, tag: xml.Reader, lines: scan.LineIndex) -> Placement {
+  :placed(transform) = outer else return outer
+  :placed(own_transform(tag, transform) catch flaw {
+    return :misplaced(Element.at(tag, lines), flaw)
+  })
+}
+
+fn placed_outlines(
+  shape: Shape,
+  outer: Placement,
+  tag: xml.Reader,
+  lines: scan.LineIndex,
+) -> List<Outline> fails Refusal {
+  element = Element.at(tag, lines)
+  transform = match outer {
+    :placed(inherited) => own_transform(tag, inherited) catch flaw {
+      fail :bad_shape(element, BadAttribute { name: "transform", flaw })
+    }
+    :misplaced(group, flaw) => fail :bad_group(element, group, flaw)
+  }
+
+  outlines = svg_shapes.outlines(shape, tag) catch bad { fail :bad_shape(element, bad) }
+  outlines.map(outline => outline.transformed(transform))
+}
+
+fn own_transform(tag: xml.Reader, inherited: Transform) -> Transform fails Flaw {
+  svg_transform.parse(tag.attribute("transform") else "", inherited)
 }
 
 fn role_of(name: Str) -> Role {
@@ -88,9 +136,4 @@ fn skip_contents(edit reader: xml.Reader) fails xml.ParseError {
     if event is :open { depth += 1 }
     if event is :close { depth -= 1 }
   }
-}
-
-// This counts the lines so far, so it's only for a refusal.
-fn element_at(reader: xml.Reader, text: Str) -> Element {
-  Element { name: reader.local_name, line: scan.position(text, reader.tag_offset()).line }
 }

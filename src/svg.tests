@@ -89,3 +89,29 @@ test "a DOCTYPE's entities are never expanded" {
 test "other XML is refused" {
   expect trace(each("<html><svg/></html>", dash, `<svg xmlns="urn:e"/>`)) fails :not_svg
 }
+
+test "transforms apply from the shape outward, and end with their element" {
+  file = """
+    <svg transform="scale(1 -1)">
+      <g transform="translate(2)"><a transform="rotate(90)">
+        <line x2="1" transform="scale(2)"/>
+        <line x2="1"/>
+      </a></g>
+      <line x1="-2" y2="2"/>
+    </svg>
+    """
+  expect outcome(file).lines()
+    == ["32000,-16000 32000,16000", "32000,-16000 32000,0", "-32000,-16000 0,16000"]
+}
+
+test "a bad transform is refused only if it's on or around a shape" {
+  expect traced(`<line transform="spin(1)"/>`) == `line 1: <line>: "transform" can't be read`
+  expect traced(`<g transform="spin(1)">` + "\n<g>{dash}</g></g>")
+    == `line 1: <g> around a <line>: "transform" can't be read`
+  expect traced(`<g transform="spin(1)"><g/><defs><line/></defs></g>` + dash) == dash_drawing
+}
+
+test "transforms that overflow are refused" {
+  expect traced(`<g transform="scale(1e200)"><line x2="1" transform="scale(1e200)"/></g>`)
+    == "the picture's numbers are too large to work with"
+}

@@ -1,8 +1,9 @@
 // The outlines of SVG's shapes, each from the start and in the direction that SVG gives it.
 import vectors { vec2 }
 import xml
-import ./outline { Outline, Vector }
+import ./outline { Outline }
 import ./svg_numbers { Flaw }
+import ./transform { Vector }
 
 // Each case has its element's name.
 pub type Shape = line | polyline | polygon | rect

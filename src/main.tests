@@ -279,3 +279,28 @@ test "a picture that can't be traced is refused, and nothing is printed" with sc
     expect run_command("trace").exit_code == 2
   })
 }
+
+test "an editor's file is traced, without its hidden layer" with scenarios {
+  picture = """
+    <?xml version="1.0" encoding="UTF-8" standalone="no"?>
+    <!DOCTYPE svg PUBLIC "-//W3C//DTD SVG 1.1//EN" "svg11.dtd">
+    <!-- An editor's file, with a hidden layer -->
+    <svg xmlns="http://www.w3.org/2000/svg" xmlns:editor="urn:editor" width="210mm" height="297mm">
+      <title>Ada &amp; Bo</title>
+      <editor:view zoom="2"/>
+      <defs><rect id="spare" width="900" height="900"/></defs>
+      <g style="display:none"><text>not yet</text><circle r="500"/></g>
+      <g transform="translate(100 50) scale(2)">
+        <line x2="10" stroke="red"/>
+        <g transform="rotate(90)"><polyline points="0 0 5 0 5 -2" transform="translate(0,-10)"/></g>
+        <line y2="5" transform='skewX(45)'/>
+      </g>
+    </svg>
+    """
+  stdout = "-32000,13333 21333,13333\n21333,13333 21333,-13333 32000,-13333\n"
+    + "-32000,13333 -5333,-13333\n"
+  with_tool(() => {
+    write_file("layers.svg", picture + "\n")
+    expect run_command("trace layers.svg") == CommandResult { stdout }
+  })
+}

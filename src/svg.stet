@@ -5,6 +5,7 @@ import ./drawing { Polyline }
 import ./outline { Outline }
 import ./svg_numbers { Flaw }
 import ./svg_shapes { BadAttribute, Shape }
+import ./svg_style { Paint }
 import ./svg_transform
 import ./tracing { Untraceable }
 import ./transform { Transform }
@@ -50,6 +51,9 @@ const xml_limits = xml.Limits {
 
 type Role = group | shape(Shape) | unsupported | skipped
 
+// What a group passes on to the elements inside it.
+data Group { placement: Placement = :placed(Transform.identity()), paint: Paint = Paint {} }
+
 // A group's bad transform only matters if something in it is drawn.
 type Placement = placed(Transform) | misplaced(Element, Flaw)
 
@@ -61,27 +65,26 @@ pub fn trace(file: [u8]) -> List<Polyline> fails Refusal {
 
 fn drawn_outlines(text: Str) -> List<Outline> fails Refusal | xml.ParseError {
   var reader = xml.new_reader(text, xml_limits), outlines = List<Outline>()
-  _ = reader.next()
-  root_namespace = copy reader.uri
-  if reader.local_name != "svg" or not ["", svg_namespace].has(root_namespace) {
-    fail Refusal.not_svg
-  }
+  lines = scan.LineIndex.new(text)
 
   // The open groups are kept in a list, since recursion would limit how deeply they can nest.
-  lines = scan.LineIndex.new(text)
-  var groups = [placement_in(:placed(Transform.identity()), reader, lines)].list()
+  var groups = List<Group>(), root_namespace = ""
   while reader.next() is some(event) {
     if event is :close { _ = groups.pop() }
     if event is not :open { continue }
 
-    outer = groups.last() else panic("XML has one root")
-    is_svg = reader.uri == svg_namespace or reader.uri == root_namespace
-    match if is_svg { role_of(reader.local_name) } else { Role.skipped } {
+    is_root = groups.is_empty()
+    if is_root { root_namespace = namespace_of_root(reader) }
+    outer = groups.last() else Group {}
+    paint = outer.paint.passed_to(reader)
+    match role_of(reader, is_root, root_namespace) {
       :group => {
-        groups.push(placement_in(outer, reader, lines))
+        groups.push(Group { placement: placement_in(outer.placement, reader, lines), paint })
         continue
       }
-      :shape(shape) => outlines += placed_outlines(shape, outer, reader, lines)
+      :shape(shape) => if paint.is_visible() {
+        outlines += placed_outlines(shape, outer.placement, reader, lines)
+      }
       :unsupported => fail Refusal.unsupported(Element.at(reader, lines))
       :skipped => {}
     }
@@ -90,6 +93,23 @@ fn drawn_outlines(text: Str) -> List<Outline> fails Refusal | xml.ParseError {
   }
 
   outlines
+}
+
+fn namespace_of_root(tag: xml.Reader) -> Text fails Refusal {
+  if tag.local_name != "svg" or not ["", svg_namespace].has(tag.uri) { fail :not_svg }
+  tag.uri
+}
+
+fn role_of(tag: xml.Reader, is_root: Bool, root_namespace: Str) -> Role {
+  is_svg = tag.uri == svg_namespace or tag.uri == root_namespace
+  if not is_svg or not svg_style.is_displayed(tag) { return :skipped }
+
+  match tag.local_name {
+    "svg" if is_root => :group
+    "g" | "a" => :group
+    "text" | "image" | "use" | "switch" | "foreignObject" | "svg" => :unsupported
+    else => if Shape.from_name(tag.local_name) is some(shape) { :shape(shape) } else { :skipped }
+  }
 }
 
 fn placement_in(outer: Placement, tag: xml.Reader, lines: scan.LineIndex) -> Placement {
@@ -119,14 +139,6 @@ fn placed_outlines(
 
 fn own_transform(tag: xml.Reader, inherited: Transform) -> Transform fails Flaw {
   svg_transform.parse(tag.attribute("transform") else "", inherited)
-}
-
-fn role_of(name: Str) -> Role {
-  match name {
-    "g" | "a" => :group
-    "text" | "image" | "use" | "switch" | "foreignObject" | "svg" => :unsupported
-    else => if Shape.from_name(name) is some(shape) { :shape(shape) } else { :skipped }
-  }
 }
 
 // Reads to the end of the element that has just opened.

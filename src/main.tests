@@ -304,3 +304,44 @@ test "an editor's file is traced, without its hidden layer" with scenarios {
     expect run_command("trace layers.svg") == CommandResult { stdout }
   })
 }
+
+test "a path's short spellings are read" with scenarios {
+  picture = `<svg><path d="M0 0h10v5H0zm2.5 1 .5.5-1e0,2M8 1V2 2l1 1zL8 4m0 0"/></svg>`
+  stdout = """
+    -32000,16000 32000,16000 32000,-16000 -32000,-16000 -32000,16000
+    -16000,9600 -12800,6400 -19200,-6400
+    19200,9600 19200,3200 25600,-3200 19200,9600
+    19200,9600 19200,-9600
+    """
+  with_tool(() => {
+    expect run_command("trace -", input: picture) == CommandResult { stdout: stdout + "\n" }
+  })
+}
+
+test "an icon is traced without its unpainted frame" with scenarios {
+  picture = """
+    <svg xmlns="http://www.w3.org/2000/svg" viewBox="0 0 24 24" fill="none">
+    <path d="M0 0h24v24H0z"/>
+    <g stroke="currentColor">
+    <path d="M12 2v12"/>
+    <path d="M12 22h.00001"/>
+    <path d="M0 0 99 99" stroke="red" style="stroke: none"/>
+    <circle cx="50" cy="50" r="0"/>
+    </g>
+    </svg>
+    """
+  with_tool(() => {
+    expect run_command("trace -", input: picture + "\n")
+      == CommandResult { stdout: "0,32000 0,-6400\n0,-32000 1,-32000\n" }
+  })
+}
+
+test "a picture that's cut short is refused, and none of it is printed" with scenarios {
+  picture = `<svg xmlns="http://www.w3.org/2000/svg"><path d="M0 0 4 4"/><g><path d="M1 0 4`
+  with_tool(() => {
+    write_file("cut.svg", picture)
+    result = run_command("trace cut.svg")
+    expect result.exit_code == 1 and result.stdout == ""
+    expect result.stderr.starts_with("valentine: cut.svg: the XML is damaged: ")
+  })
+}

@@ -28,6 +28,8 @@ test "a shape with no size or no strokes draws nothing, and doesn't count for th
     `<rect x="9" width="0" height="5"/>`,
     `<rect x="9" width="5"/>`,
     `<polygon/>`,
+    `<path/>`,
+    `<path d="M9 9"/>`,
     `<polygon points=" "/>`,
     `<polyline points="9,9"/>`,
   )
@@ -64,6 +66,7 @@ test "what can't be traced is refused by name" {
 
 test traced {
   `<polygon points="0,0 4,0 2"/>` => `line 1: <polygon>: "points" can't be read`
+  `<path d="M0 0 4"/>`            => `line 1: <path>: "d" can't be read`
   `<rect width="0" height="-1"/>` => `line 1: <rect>: "height" is negative`
   `<line x2="1" y1="2mm"/>`       => `line 1: <line>: "y1" is in a unit other than px`
   `<line x2="1e999"/>`            => `line 1: <line>: "x2" has a number that's too large to work with`

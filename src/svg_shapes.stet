@@ -3,15 +3,17 @@ import vectors { vec2 }
 import xml
 import ./outline { Outline }
 import ./svg_numbers { Flaw }
+import ./svg_path
 import ./transform { Vector }
 
 // Each case has its element's name.
-pub type Shape = line | polyline | polygon | rect
+pub type Shape = path | line | polyline | polygon | rect
 
 pub data BadAttribute { name: Text, flaw: Flaw }
 
 pub fn outlines(shape: Shape, tag: xml.Reader) -> List<Outline> fails BadAttribute {
   only = match shape {
+    :path => return read(tag, "d", svg_path.parse) else []
     :line => Outline.through([position(tag, "x1", "y1"), position(tag, "x2", "y2")], false)
     :polyline | :polygon =>
       Outline.through(read(tag, "points", svg_numbers.points) else [], shape is :polygon)

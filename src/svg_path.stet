@@ -1,0 +1,82 @@
+// Reads a path's `d` attribute, which has an outline for each subpath.
+import scan { Scanner }
+import vectors { vec2 }
+import ./outline { Outline, Segment }
+import ./svg_numbers { Flaw }
+import ./transform { Vector }
+
+table Command | letter: u8 | number_count: Size {
+  move        | 'm'        | 2
+  close       | 'z'        | 0
+  line        | 'l'        | 2
+  horizontal  | 'h'        | 1
+  vertical    | 'v'        | 1
+}
+
+type Pen { finished: List<Outline> = [], current: Outline = Outline { start: vec2(0.0, 0.0) } }
+
+pub fn parse(text: Str) -> List<Outline> fails Flaw {
+  var input = scan.new(text), pen = Pen {}
+  if input.skip_to_token() is not (none | some('m' | 'M')) { fail :malformed }
+
+  while input.skip_to_token() is some(letter) {
+    var command =
+      Command.all.first_where(it => it.letter == letter.lower_ascii()) else fail :malformed
+    _ = input.next()
+
+    // A command repeats while there are numbers, and a move then becomes a line.
+    loop {
+      pen.follow(command, read_numbers(edit input, command), letter is 'a'..='z')
+      if command is :close or not has_more_numbers(edit input) { break }
+      if command is :move { command = :line }
+    }
+  }
+
+  pen.move_to(pen.position())
+  pen.finished
+}
+
+fn read_numbers(edit input: Scanner, command: Command) -> List<F64> fails Flaw {
+  List.filled_by(command.number_count, i => {
+    if i > 0 { _ = input.eat_token(",") }
+    svg_numbers.number(edit input)
+  })
+}
+
+fn has_more_numbers(edit input: Scanner) -> Bool {
+  input.eat_token(",") or (input.skip_to_token() is some(next) and not next.is_letter())
+}
+
+fn Pen.follow(edit self, command: Command, numbers: [F64], is_relative: Bool) {
+  from = @position()
+  origin = if is_relative { from } else { vec2(0.0, 0.0) }
+  to = match command {
+    :close => @current.start
+    :horizontal => vec2(origin.x + numbers[0], from.y)
+    :vertical => vec2(from.x, origin.y + numbers[0])
+    else => origin + vec2(numbers[numbers.size - 2], numbers[numbers.size - 1])
+  }
+
+  match command {
+    :move => @move_to(to)
+    :close => @close()
+    :line | :horizontal | :vertical => @add(Segment { to })
+  }
+}
+
+fn Pen.position(self) -> Vector {
+  if @current.is_closed { @current.start } else { @current.segments.last()?.to else @current.start }
+}
+
+fn Pen.move_to(edit self, start: Vector) {
+  ended = replace(edit @current, Outline { start })
+  if ended.is_closed or not ended.segments.is_empty() { @finished.push(ended) }
+}
+
+fn Pen.close(edit self) { @current.is_closed = true }
+
+// What follows a closed subpath is a new one, from the same start.
+fn Pen.add(edit self, segment: Segment) {
+  if @current.is_closed { @move_to(@current.start) }
+  @current.segments.push(segment)
+}

@@ -1,0 +1,28 @@
+// Returns each outline's corners, and a z if it's closed.
+fn corners(text: Str) -> Text {
+  parse(text)
+    .map(outline => {
+      points = [outline.start] + outline.segments.map(segment => segment.to)
+      points.map(it => "{it.x},{it.y}").join(" ") + if outline.is_closed { " z" } else { "" }
+    })
+    .join("; ")
+}
+
+test corners {
+  " "                        => ""
+  "M1 2 L3 4 H5 V6"          => "1,2 3,4 5,4 5,6"
+  "m1 2 l3 4 h5 v6"          => "1,2 4,6 9,6 9,12"
+  "M1,2,3,4 5-6"             => "1,2 3,4 5,-6"
+  "m1 2 3 4 5 6h1,1"         => "1,2 4,6 9,12 10,12 11,12"
+  "M1 1H5V5Zm1 1h1"          => "1,1 5,1 5,5 z; 2,2 3,2"
+  "M1 1H5V5zv2z"             => "1,1 5,1 5,5 z; 1,1 1,3 z"
+  "M9 9m1 1M1 1H2m1 1h1M9 9" => "1,1 2,1; 3,2 4,2"
+  "M1 1H2zz"                 => "1,1 2,1 z"
+  "M1 1zM2 2h0"              => "1,1 z; 2,2 2,2"
+}
+
+test "a path that's misspelled is refused" {
+  text = each("L1 1", "1 1", "z", "M", "M1", "M,1 1", "M1 1,", "M1 1,L2 2", "M1 1 2", "M1 1L")
+  expect parse(text) fails :malformed
+  expect parse("M0 0H1" + each("z1 1", "z,", "X1", "e", ",,2", "px", "é")) fails :malformed
+}

@@ -1,11 +1,13 @@
 // The outlines of a picture, in its own units, with y going down.
+import ./curve { Curve }
 import ./transform { Transform, Vector }
 
 // Each segment begins where the one before it ends, so an outline can't have a gap. A closed one
 // then goes straight back to its start.
 pub data Outline { start: Vector, segments: List<Segment> = [], is_closed: Bool = false }
 
-pub data Segment { to: Vector }
+// A segment with no curve is straight.
+pub data Segment { to: Vector, curve: Curve? = none }
 
 // Returns none if there's only a move, which draws nothing.
 pub fn Outline.through(points: [Vector], is_closed: Bool) -> Outline? {
@@ -15,9 +17,33 @@ pub fn Outline.through(points: [Vector], is_closed: Bool) -> Outline? {
 }
 
 pub fn Outline.transformed(self, transform: Transform) -> Outline {
-  segments = @segments.map(segment => Segment { to: transform.apply(segment.to) })
+  segments = @segments.map(segment => Segment {
+    to: transform.apply(segment.to),
+    curve: segment.curve?.transformed(transform.matrix),
+  })
+
   Outline { start: transform.apply(@start), segments, is_closed: @is_closed }
 }
 
-// Returns points of the outline, which include the furthest in each direction.
-pub fn Outline.extremes(self) -> List<Vector> { [@start] + @segments.map(segment => segment.to) }
+// No part of the outline is further than this from 0,0 on either axis.
+pub fn Outline.reach(self) -> F64 {
+  var corners = @start.max_abs_component(), curves = 0.0
+  for segment in @segments {
+    corners = max(corners, segment.to.max_abs_component())
+    if segment.curve is some(curve) { curves = max(curves, curve.reach()) }
+  }
+
+  corners + curves
+}
+
+// Returns the corners in order, and between them the points that `pick` chooses on each curve.
+pub fn Outline.points(self, pick: fn(Curve) -> List<Vector>) -> List<Vector> {
+  var points: List<Vector> = [@start], from = @start
+  for segment in @segments {
+    if segment.curve is some(curve) { points += pick(curve).map(offset => from + offset) }
+    points.push(segment.to)
+    from = segment.to
+  }
+
+  points
+}

@@ -1,3 +1,5 @@
+import ./helpers { point }
+
 // Returns the drawing, or the reason why there's none.
 fn outcome(file: [u8]) -> Text {
   drawing.format(trace(file)) catch e { e.text() }
@@ -170,4 +172,14 @@ test "only a shape is skipped for having no paint" {
   expect trace("<svg>{dash}<{each("text", "image", "use")} fill='none'/></svg>") fails :unsupported(
     _
   )
+}
+
+test "the box is around a curve, and not its control points" {
+  path = trace(`<svg><path d="M0 0Q1 8 2 0" transform="rotate(180 5 5)"/></svg>`)[0]
+  expect path.first() == point(16_000, -32_000) and path.last() == point(-16_000, -32_000)
+  expect path.has(point(0, 32_000)) and path.all(it => it.y <= 32_000)
+}
+
+test "a control point that's too large is refused" {
+  expect trace(`<svg><path d="M-1e308 0Q1e308 0 0 0"/></svg>`) fails :untraceable(:too_large)
 }

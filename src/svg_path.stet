@@ -1,19 +1,34 @@
 // Reads a path's `d` attribute, which has an outline for each subpath.
 import scan { Scanner }
 import vectors { vec2 }
+import ./curve { Curve }
 import ./outline { Outline, Segment }
 import ./svg_numbers { Flaw }
 import ./transform { Vector }
 
-table Command | letter: u8 | number_count: Size {
-  move        | 'm'        | 2
-  close       | 'z'        | 0
-  line        | 'l'        | 2
-  horizontal  | 'h'        | 1
-  vertical    | 'v'        | 1
+table Command      | letter: u8 | number_count: Size {
+  move             | 'm'        | 2
+  close            | 'z'        | 0
+  line             | 'l'        | 2
+  horizontal       | 'h'        | 1
+  vertical         | 'v'        | 1
+  cubic            | 'c'        | 6
+  smooth_cubic     | 's'        | 4
+  quadratic        | 'q'        | 4
+  smooth_quadratic | 't'        | 2
 }
 
-type Pen { finished: List<Outline> = [], current: Outline = Outline { start: vec2(0.0, 0.0) } }
+const zero: Vector = vec2(0.0, 0.0)
+
+type Pen {
+  finished: List<Outline> = [],
+  current: Outline = Outline { start: zero },
+  mirrored: Control? = none,
+}
+
+// The last command's last control point, mirrored in its end, and as an offset from there. A smooth
+// curve of the same kind begins with it.
+type Control = cubic(Vector) | quadratic(Vector)
 
 pub fn parse(text: Str) -> List<Outline> fails Flaw {
   var input = scan.new(text), pen = Pen {}
@@ -49,19 +64,47 @@ fn has_more_numbers(edit input: Scanner) -> Bool {
 
 fn Pen.follow(edit self, command: Command, numbers: [F64], is_relative: Bool) {
   from = @position()
-  origin = if is_relative { from } else { vec2(0.0, 0.0) }
+  origin = if is_relative { from } else { zero }
   to = match command {
     :close => @current.start
     :horizontal => vec2(origin.x + numbers[0], from.y)
     :vertical => vec2(from.x, origin.y + numbers[0])
-    else => origin + vec2(numbers[numbers.size - 2], numbers[numbers.size - 1])
+    else => origin + pair(numbers, numbers.size - 2)
   }
 
+  // A curve's points are offsets from its start.
+  shift = origin - from
+  mirrored = @mirrored.take()
   match command {
     :move => @move_to(to)
     :close => @close()
     :line | :horizontal | :vertical => @add(Segment { to })
+    :cubic => {
+      (first, second) = (shift + pair(numbers, 0), shift + pair(numbers, 2))
+      @add_cubic(to, first, second, shift + pair(numbers, 4))
+    }
+    :smooth_cubic => {
+      first = if mirrored is some(:cubic(control)) { control } else { zero }
+      @add_cubic(to, first, shift + pair(numbers, 0), shift + pair(numbers, 2))
+    }
+    :quadratic => @add_quadratic(to, shift + pair(numbers, 0), shift + pair(numbers, 2))
+    :smooth_quadratic => {
+      first = if mirrored is some(:quadratic(control)) { control } else { zero }
+      @add_quadratic(to, first, shift + pair(numbers, 0))
+    }
   }
+}
+
+fn pair(numbers: [F64], at: Size) -> Vector { vec2(numbers[at], numbers[at + 1]) }
+
+fn Pen.add_cubic(edit self, to: Vector, first: Vector, second: Vector, end: Vector) {
+  @add(Segment { to, curve: Curve.cubic(first, second, end) })
+  @mirrored = :cubic(end - second)
+}
+
+fn Pen.add_quadratic(edit self, to: Vector, control: Vector, end: Vector) {
+  @add(Segment { to, curve: Curve.quadratic(control, end) })
+  @mirrored = :quadratic(end - control)
 }
 
 fn Pen.position(self) -> Vector {

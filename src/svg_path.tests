@@ -26,3 +26,16 @@ test "a path that's misspelled is refused" {
   expect parse(text) fails :malformed
   expect parse("M0 0H1" + each("z1 1", "z,", "X1", "e", ",,2", "px", "é")) fails :malformed
 }
+
+test "a curve's short spellings mean the same as its long one" {
+  (short, long) = each(
+    ("c1 2 3 4 5 6 1 0 2 0 3 3", "C2 3 4 5 6 7C7 7 8 7 9 10"),
+    ("q3 0 3 3 0 6 3 3", "C3 1 4 2 4 4C4 8 5 9 7 7"),
+    ("C2 3 4 5 6 7S9 9 9 7s1 1 2 0", "C2 3 4 5 6 7C8 9 9 9 9 7C9 5 10 8 11 7"),
+    ("Q2 3 4 5T9 9t1 0", "Q2 3 4 5Q6 7 9 9Q12 11 10 9"),
+    ("Q2 3 4 5S9 9 9 7T0 0", "Q2 3 4 5C4 5 9 9 9 7Q9 7 0 0"),
+    ("C2 3 4 5 6 7h0S9 9 9 7", "C2 3 4 5 6 7h0C6 7 9 9 9 7"),
+    ("Q2 3 4 5zT9 9", "Q2 3 4 5zM1 1Q1 1 9 9"),
+  )
+  expect parse("M1 1" + short) == parse("M1 1" + long)
+}

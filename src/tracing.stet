@@ -7,6 +7,9 @@ import ./transform { Vector }
 // The longer side of the box around the outlines, in the drawing's units.
 const full_size = 64_000.0
 
+// How far a stroke may be from its curve, in the drawing's units, before its ends are rounded.
+const curve_tolerance = 4.0
+
 // This leaves room to scale a number without overflow.
 const largest_number = 1e300
 
@@ -28,11 +31,8 @@ fn Frame.around(outlines: [Outline]) -> Frame fails Untraceable {
   first = outlines.first() else fail :empty
   var low = first.start, high = first.start
   for outline in outlines {
-    for point in outline.extremes() {
-      if not (point.x.abs() <= largest_number and point.y.abs() <= largest_number) {
-        fail :too_large
-      }
-
+    if not (outline.reach() <= largest_number) { fail :too_large }
+    for point in outline.points(curve => curve.extremes()) {
       low = low.min(point)
       high = high.max(point)
     }
@@ -41,6 +41,9 @@ fn Frame.around(outlines: [Outline]) -> Frame fails Untraceable {
   if low == high { fail :one_point }
   Frame { low, size: high - low }
 }
+
+// The length in the picture of one of the drawing's units.
+fn Frame.unit(self) -> F64 { max(@size.x, @size.y) / full_size }
 
 // Converts a distance to the drawing's units. Dividing last keeps a whole answer exact.
 fn Frame.scaled(self, offset: Vector) -> Vector {
@@ -59,7 +62,10 @@ fn coordinate(length: F64) -> i16 {
 fn path_of(outline: Outline, frame: Frame) -> Polyline {
   start = frame.nearest_point(outline.start)
   var path: Polyline = [start]
-  for segment in outline.segments { go_to(edit path, frame.nearest_point(segment.to)) }
+  for place in outline.points(curve => curve.flattened(curve_tolerance * frame.unit())) {
+    go_to(edit path, frame.nearest_point(place))
+  }
+
   if outline.is_closed { go_to(edit path, start) }
   if path.size == 1 { path.push(Point { x: start.x + 1, y: start.y }) }
   path

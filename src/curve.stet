@@ -1,9 +1,14 @@
 // Curves, and the strokes that stand in for them. Every place here is an offset from the curve's
 // start, so a small curve is as precise far from 0,0 as near it.
+import math { pi, tau }
 import ./transform { Matrix, Vector }
 
-// A cubic is a Bézier curve, with two control points and an end.
-pub type Curve = cubic(first: Vector, second: Vector, end: Vector)
+pub type Curve =
+  // A Bézier curve, with two control points and an end.
+  | cubic(first: Vector, second: Vector, end: Vector)
+  // Up to a whole turn of an ellipse. Its center is `radial` behind the start, and the point that's
+  // a quarter turn on is `tangent` from the center.
+  | arc(radial: Vector, tangent: Vector, angle: F64)
 
 // Returns the cubic that's the same curve as a Bézier with one control point.
 pub fn Curve.quadratic(control: Vector, end: Vector) -> Curve {
@@ -14,6 +19,7 @@ pub fn Curve.transformed(self, matrix: Matrix) -> Curve {
   match self {
     :cubic(first, second, end) =>
       :cubic(matrix.apply(first), matrix.apply(second), matrix.apply(end))
+    :arc(radial, tangent, angle) => :arc(matrix.apply(radial), matrix.apply(tangent), angle)
   }
 }
 
@@ -21,6 +27,10 @@ pub fn Curve.transformed(self, matrix: Matrix) -> Curve {
 pub fn Curve.reach(self) -> F64 {
   match self {
     :cubic(first, second, end) => first.abs().max(second.abs()).max(end.abs()).max_abs_component()
+    :arc(radial, tangent, angle) => {
+      inward = radial.abs().scale(min(angle * angle / 2.0, 2.0))
+      (inward + tangent.abs().scale(min(angle, 1.0))).max_abs_component()
+    }
   }
 }
 
@@ -72,6 +82,7 @@ fn is_beside(point: Vector, stroke: Vector) -> Bool {
 fn Curve.duration(self) -> F64 {
   match self {
     :cubic(..) => 1.0
+    :arc(_, _, angle) => angle
   }
 }
 
@@ -81,6 +92,9 @@ fn Curve.at(self, time: F64) -> Vector {
       left = 1.0 - time
       (first.scale(left) + second.scale(time)).scale(3.0 * left * time) + end.scale(time.powi(3))
     }
+    // This is cos - 1, in a form that stays precise for a short arc of a huge ellipse.
+    :arc(radial, tangent, _) =>
+      radial.scale(-2.0 * (time / 2.0).sin().powi(2)) + tangent.scale(time.sin())
   }
 }
 
@@ -91,6 +105,9 @@ fn Curve.handle(self, time: F64, span: F64) -> Vector {
       middle = second - first
       first.mix(middle, time).mix(middle.mix(end - second, time), time).scale(span)
     }
+    // The line between the two handles touches the middle of the piece.
+    :arc(radial, tangent, _) =>
+      (tangent.scale(time.cos()) - radial.scale(time.sin())).scale((span / 4.0).tan())
   }
 }
 
@@ -98,6 +115,7 @@ fn Curve.turning_times(self) -> List<F64> {
   times = match self {
     :cubic(first, second, end) =>
       cubic_turns(first.x, second.x, end.x) + cubic_turns(first.y, second.y, end.y)
+    :arc(radial, tangent, _) => arc_turns(radial.x, tangent.x) + arc_turns(radial.y, tangent.y)
   }
 
   times.filter(time => 0.0 < time < @duration()).sorted()
@@ -112,4 +130,9 @@ fn cubic_turns(first: F64, second: F64, end: F64) -> List<F64> {
   // This form of the roots stays precise when a is near 0, as it is for a quadratic curve.
   sum = -(b + (b * b - a * c).sqrt().copysign(b))
   [sum / a, c / sum]
+}
+
+fn arc_turns(radial: F64, tangent: F64) -> List<F64> {
+  nearest = (tangent / radial).atan()
+  [nearest, nearest + pi, nearest + tau]
 }

@@ -67,3 +67,13 @@ test "a curve that's straight is one stroke" {
   curve = Curve.cubic(end.scale(each(0.0, 0.1)), end.scale(each(0.5, 1.0)), end)
   expect curve.flattened(4.0).is_empty()
 }
+
+test "strokes follow an arc, and fill its box" (a: Place, b: Place, part: u8) {
+  (radial, tangent, angle) = (a.vector(), b.vector(), tau * F64(Int(part) + 1) / 256.0)
+  fine = List.filled_by(401, i => {
+    time = angle * F64(i) / 400.0
+    radial.scale(time.cos()) + tangent.scale(time.sin()) - radial
+  })
+
+  expect_to_follow(:arc(radial, tangent, angle), fine)
+}

@@ -30,6 +30,9 @@ test "a shape with no size or no strokes draws nothing, and doesn't count for th
     `<rect x="9" width="0" height="5"/>`,
     `<rect x="9" width="5"/>`,
     `<polygon/>`,
+    `<circle cx="9" r="0"/>`,
+    `<ellipse rx="9" ry="0"/>`,
+    `<ellipse rx="9"/>`,
     `<path/>`,
     `<path d="M9 9"/>`,
     `<polygon points=" "/>`,
@@ -70,6 +73,8 @@ test traced {
   `<polygon points="0,0 4,0 2"/>` => `line 1: <polygon>: "points" can't be read`
   `<path d="M0 0 4"/>`            => `line 1: <path>: "d" can't be read`
   `<rect width="0" height="-1"/>` => `line 1: <rect>: "height" is negative`
+  `<circle r="-1"/>`              => `line 1: <circle>: "r" is negative`
+  `<rect rx="-1"/>`               => `line 1: <rect>: "rx" is negative`
   `<line x2="1" y1="2mm"/>`       => `line 1: <line>: "y1" is in a unit other than px`
   `<line x2="1e999"/>`            => `line 1: <line>: "x2" has a number that's too large to work with`
 }
@@ -182,4 +187,43 @@ test "the box is around a curve, and not its control points" {
 
 test "a control point that's too large is refused" {
   expect trace(`<svg><path d="M-1e308 0Q1e308 0 0 0"/></svg>`) fails :untraceable(:too_large)
+}
+
+// Returns the points of the only outline that are on the edge of its box.
+fn edge_points(shape: Str) -> Text {
+  path = trace("<svg>{shape}</svg>")[0]
+  top = path.map(it => it.y).max() else panic("a path has points")
+  drawing.format([path.filter(it => it.x.abs() == 32_000 or it.y.abs() == top)]).trim_end()
+}
+
+test edge_points {
+  `<circle cx="5" cy="7" r="3"/>`       => "32000,0 0,-32000 -32000,0 0,32000 32000,0"
+  `<ellipse rx="4" ry="1"/>`            => "32000,0 0,-8000 -32000,0 0,8000 32000,0"
+  `<rect width="8" height="2" rx="9"/>` => "0,8000 32000,0 0,-8000 -32000,0 0,8000"
+}
+
+test "a rectangle's corners are rounded, unless a radius is zero" {
+  expect edge_points("<rect width='8' height='6' {each("rx='1'", "ry='1'")}/>")
+    == "-24000,24000 24000,24000 32000,16000 32000,-16000 24000,-24000 -24000,-24000 "
+      + "-32000,-16000 -32000,16000 -24000,24000"
+  expect traced(`<rect width="8" height="6" rx="1" ry="0"/>`)
+    == traced(`<rect width="8" height="6"/>`)
+}
+
+fn expect_full_circle(shape: Str) {
+  path = trace("<svg>{shape}</svg>")[0]
+  expect path.size - 1 <= 400 and path.first() == path.last()
+  for i in 1..path.size {
+    (a, b) = (path[i - 1], path[i])
+    expect (F64(a.x).hypot(F64(a.y)) - 32_000.0).abs() <= 1.0
+    expect (F64(Int(a.x) + b.x).hypot(F64(Int(a.y) + b.y)) / 2.0 - 32_000.0).abs() <= 8.0
+  }
+}
+
+test "a circle that fills the picture takes at most 400 strokes" (degrees: u8) {
+  expect_full_circle("<circle r='{each(1e-200, 9.0, 1e200)}' transform='rotate({degrees})'/>")
+}
+
+test "a small circle takes few strokes" {
+  expect trace(`<svg><circle r="1"/><line x2="999"/></svg>`)[0].size <= 17
 }

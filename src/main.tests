@@ -270,9 +270,11 @@ test "a picture is traced, from a file or a pipe" with scenarios {
 }
 
 test "a picture that can't be traced is refused, and nothing is printed" with scenarios {
+  picture = `<svg xmlns="http://www.w3.org/2000/svg">`
+    + `<circle r="9"/><text x="1" y="2">Be mine</text></svg>`
   with_tool(() => {
     expect run_command("trace none") == refusal(1, "none: no such file or folder")
-    expect run_command("trace -", input: `<svg><line x2="9"/><text>Be mine</text></svg>`)
+    expect run_command("trace -", input: picture)
       == refusal(1, "-: line 1: <text> can't be traced, so convert it to paths")
     expect run_command("trace -", input: "<svg/>")
       == refusal(1, "-: the picture has nothing to draw")

@@ -1,3 +1,4 @@
+import ./geometry { Bounds }
 import ./helpers { point }
 
 // Returns the drawing, or the reason why there's none.
@@ -226,4 +227,29 @@ test "a circle that fills the picture takes at most 400 strokes" (degrees: u8) {
 
 test "a small circle takes few strokes" {
   expect trace(`<svg><circle r="1"/><line x2="999"/></svg>`)[0].size <= 17
+}
+
+// Returns the corners of the box around an arc from 0,0 to 6,0, beside a line that sets the scale.
+fn arc_box(ellipse: Str) -> Text {
+  path = trace("<svg><path d='M0 0A{ellipse} 6 0M-32-32 32 32'/></svg>")[0]
+  var box = Bounds.of(path[0])
+  for place in path { box = box.including(place) }
+  drawing.format([[box.low, box.high]]).trim_end()
+}
+
+test arc_box {
+  "5 5 0 0 1"           => "0,0 6000,1000"
+  "5 5 0 0 0"           => "0,-1000 6000,0"
+  "5 5 0 1 1"           => "-2000,0 8000,9000"
+  "5 5 77 1 0"          => "-2000,-9000 8000,0"
+  "5 10 0 1 1"          => "-2000,0 8000,18000"
+  "10 5 90 1 1"         => "-2000,0 8000,18000"
+  "1 2 0 0 1"           => "0,0 6000,6000"
+  "1e-320 1e-320 0 0 1" => "0,0 6000,3000"
+  "1e30 1e30 9 0 1"     => "0,0 6000,0"
+}
+
+test "a circle that's made of arcs takes at most 400 strokes" {
+  arcs = each("a5 5 0 0 1 10 0 5 5 0 0 1-10 0", "a5 5 0 1 0 0 1e-20", "a5 5 0 008 4 5 5 0 10-8-4")
+  expect_full_circle("<path d='M7 7{arcs}z'/>")
 }

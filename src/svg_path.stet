@@ -3,6 +3,7 @@ import scan { Scanner }
 import vectors { vec2 }
 import ./curve { Curve }
 import ./outline { Outline, Segment }
+import ./svg_arc { Arc }
 import ./svg_numbers { Flaw }
 import ./transform { Vector }
 
@@ -16,6 +17,7 @@ table Command      | letter: u8 | number_count: Size {
   smooth_cubic     | 's'        | 4
   quadratic        | 'q'        | 4
   smooth_quadratic | 't'        | 2
+  arc              | 'a'        | 7
 }
 
 const zero: Vector = vec2(0.0, 0.0)
@@ -54,8 +56,13 @@ pub fn parse(text: Str) -> List<Outline> fails Flaw {
 fn read_numbers(edit input: Scanner, command: Command) -> List<F64> fails Flaw {
   List.filled_by(command.number_count, i => {
     if i > 0 { _ = input.eat_token(",") }
-    svg_numbers.number(edit input)
+    if command is :arc and i is 3 | 4 { flag(edit input) } else { svg_numbers.number(edit input) }
   })
+}
+
+// A flag is one digit, so the next number can follow it at once.
+fn flag(edit input: Scanner) -> F64 fails Flaw {
+  if input.eat_token("0") { 0.0 } else if input.eat_token("1") { 1.0 } else { fail :malformed }
 }
 
 fn has_more_numbers(edit input: Scanner) -> Bool {
@@ -92,6 +99,16 @@ fn Pen.follow(edit self, command: Command, numbers: [F64], is_relative: Bool) {
       first = if mirrored is some(:quadratic(control)) { control } else { zero }
       @add_quadratic(to, first, shift + pair(numbers, 0))
     }
+    :arc => {
+      arc = Arc {
+        radii: pair(numbers, 0).abs(),
+        tilt: numbers[2].to_radians(),
+        is_large: numbers[3] == 1.0,
+        is_clockwise: numbers[4] == 1.0,
+      }
+
+      @add_arc(to, arc, shift + pair(numbers, 5))
+    }
   }
 }
 
@@ -105,6 +122,12 @@ fn Pen.add_cubic(edit self, to: Vector, first: Vector, second: Vector, end: Vect
 fn Pen.add_quadratic(edit self, to: Vector, control: Vector, end: Vector) {
   @add(Segment { to, curve: Curve.quadratic(control, end) })
   @mirrored = :quadratic(end - control)
+}
+
+fn Pen.add_arc(edit self, to: Vector, arc: Arc, end: Vector) {
+  if end == zero { return }
+  if arc.radii.x == 0.0 or arc.radii.y == 0.0 { return @add(Segment { to }) }
+  @add(Segment { to, curve: arc.curve_to(end) })
 }
 
 fn Pen.position(self) -> Vector {

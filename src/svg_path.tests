@@ -19,12 +19,14 @@ test corners {
   "M9 9m1 1M1 1H2m1 1h1M9 9" => "1,1 2,1; 3,2 4,2"
   "M1 1H2zz"                 => "1,1 2,1 z"
   "M1 1zM2 2h0"              => "1,1 z; 2,2 2,2"
+  "M1 1A5 5 0 1 1 1 1"       => ""
 }
 
 test "a path that's misspelled is refused" {
   text = each("L1 1", "1 1", "z", "M", "M1", "M,1 1", "M1 1,", "M1 1,L2 2", "M1 1 2", "M1 1L")
   expect parse(text) fails :malformed
   expect parse("M0 0H1" + each("z1 1", "z,", "X1", "e", ",,2", "px", "é")) fails :malformed
+  expect parse("M0 0A5 5 0 {each("2 1", "1 -1", "1.0 1", "1")} 3 3") fails :malformed
 }
 
 test "a curve's short spellings mean the same as its long one" {
@@ -35,6 +37,9 @@ test "a curve's short spellings mean the same as its long one" {
     ("Q2 3 4 5T9 9t1 0", "Q2 3 4 5Q6 7 9 9Q12 11 10 9"),
     ("Q2 3 4 5S9 9 9 7T0 0", "Q2 3 4 5C4 5 9 9 9 7Q9 7 0 0"),
     ("C2 3 4 5 6 7h0S9 9 9 7", "C2 3 4 5 6 7h0C6 7 9 9 9 7"),
+    ("a5 5 30 0110 0 2,2,0,1,0.5.5", "A5 5 30 0 1 11 1A2 2 0 1 0 11.5 1.5"),
+    ("A-5-4 0 0 1 3 3", "A5 4 0 0 1 3 3"),
+    ("A0 5 0 1 1 3 3a5 0 0 0 0 1 1", "L3 3 4 4"),
     ("Q2 3 4 5zT9 9", "Q2 3 4 5zM1 1Q1 1 9 9"),
   )
   expect parse("M1 1" + short) == parse("M1 1" + long)

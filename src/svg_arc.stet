@@ -1,0 +1,33 @@
+// Works out a path's arc, which SVG gives by its ends and not by its center.
+import vectors { vec2 }
+import ./curve { Curve }
+import ./transform { Matrix, Vector }
+
+pub data Arc {
+  radii: Vector,
+  tilt: F64,           // in radians
+  is_large: Bool,      // whether it's the longer way round
+  is_clockwise: Bool,  // as it looks with y going down
+}
+
+// Returns the curve that ends at this offset from its start. Radii that are too small to reach
+// grow until they do. The center is never worked out, since a huge ellipse's would be imprecise.
+pub fn Arc.curve_to(self, end: Vector) -> Curve {
+  require @radii.x > 0.0 and @radii.y > 0.0
+
+  // The work is done where the ellipse is a circle, as large as its longer radius.
+  longer = @radii.max_abs_component()
+  shape = @radii.map(radius => radius / longer)
+  chord = Matrix.rotation(-@tilt).apply(end).over(shape)
+  length = chord.x.hypot(chord.y)
+  radius = max(longer, length / 2.0)
+
+  // The arc leaves its chord at half of the angle that it turns through.
+  sin = length / 2.0 / radius
+  cos = (1.0 - sin * sin).sqrt() * if @is_large { -1.0 } else { 1.0 }
+  way = if @is_clockwise { 1.0 } else { -1.0 }
+  tangent = chord.map(part => part / length).rotate(vec2(cos, -way * sin))
+  Curve.arc(tangent.perpendicular().scale(-way), tangent, 2.0 * sin.atan2(cos))
+    .transformed(Matrix.scale(shape.x * radius, shape.y * radius))
+    .transformed(Matrix.rotation(@tilt))
+}

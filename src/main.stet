@@ -19,7 +19,7 @@ import ./wav { Recording }
 type Command =
   | draw(CardOptions)               // make up a valentine, and print it as a drawing
   | trace(picture: cli.FileOrDash)  // print an SVG picture's outlines as a drawing
-  // write a drawing, or a new valentine, as a WAV file
+  // write a drawing, an SVG picture or a new valentine, as a WAV file
   | sound(drawing: cli.FileOrDash?, SoundOptions)
   | show(sound: cli.FileOrDash, ShowOptions)  // play a WAV file into the oscilloscope
 
@@ -124,6 +124,10 @@ fn choose_drawing(named: cli.FileOrDash?, options: SoundOptions) -> Drawing fail
   if would_overwrite(file, options.out) { fail :bad_input("the sound would overwrite the drawing") }
 
   text = read_input(file)
+  if svg.is_picture(text) {
+    return Drawing.of(trace_picture(file, text)) else panic("a traced picture has a stroke")
+  }
+
   drawing.parse(text) catch e { fail :bad_input("{file.text()}: {e.text()}") }
 }
 

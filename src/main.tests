@@ -347,3 +347,41 @@ test "a picture that's cut short is refused, and none of it is printed" with sce
     expect result.stderr.starts_with("valentine: cut.svg: the XML is damaged: ")
   })
 }
+
+const heart_picture = `<svg xmlns="http://www.w3.org/2000/svg">`
+  + `<path d="M0 0a5 5 0 0110 0q0 5-10 12C-10 5-10 5-10 0A5 5 0 0 1 0 0z"/></svg>`
+
+test "a picture becomes a sound" with scenarios {
+  with_tool(() => {
+    result = run_command("sound - -o heart.wav", input: "\n  {heart_picture}\n")
+    expect result.exit_code == 0 and result.stdout == ""
+    expect result.stderr.contains("in 500 loops of 1,920 samples")
+  })
+}
+
+test "a picture sounds the same as its traced drawing" with scenarios {
+  overlaps = `<svg><rect width="4" height="3"/><path d="M4 0H0M9 9z"/><circle r="2"/></svg>`
+  picture = each(heart_picture, "\u{feff}\r\n\t {overlaps}")
+  with_tool(() => {
+    traced = run_command("trace -", input: picture).stdout
+    result = run_command("sound - -o a.wav --length 1ms", input: picture)
+    expect result.exit_code == 0
+    expect run_command("sound - -o b.wav --length 1ms", input: traced) == result
+    expect read_file_bytes("a.wav") == read_file_bytes("b.wav")
+  })
+}
+
+test "a picture that's refused makes no sound, and none is saved over a picture" with scenarios {
+  picture = `<svg xmlns="http://www.w3.org/2000/svg">`
+    + `<circle r="9"/><polygon points="0,0 4,0 2"/></svg>`
+  with_tool(() => {
+    write_file("odd.svg", picture + "\n")
+    expect run_command("sound odd.svg -o odd.wav")
+      == refusal(1, `odd.svg: line 1: <polygon>: "points" can't be read`)
+    expect read_file("odd.wav") is none
+
+    write_file("heart.svg", heart_picture)
+    expect run_command("sound heart.svg -o heart.svg")
+      == refusal(1, "the sound would overwrite the drawing")
+  })
+}

@@ -57,6 +57,11 @@ data Group { placement: Placement = :placed(Transform.identity()), paint: Paint 
 // A group's bad transform only matters if something in it is drawn.
 type Placement = placed(Transform) | misplaced(Element, Flaw)
 
+// No drawing begins with `<`.
+pub fn is_picture(file: [u8]) -> Bool {
+  (file.strip_prefix("\u{feff}") else file).trim_start().starts_with("<")
+}
+
 pub fn trace(file: [u8]) -> List<Polyline> fails Refusal {
   text = file.utf8() else fail :damaged("it isn't UTF-8")
   outlines = drawn_outlines(text) catch xml.ParseError(e) { fail Refusal.damaged("{e}") }

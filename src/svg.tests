@@ -253,3 +253,8 @@ test "a circle that's made of arcs takes at most 400 strokes" {
   arcs = each("a5 5 0 0 1 10 0 5 5 0 0 1-10 0", "a5 5 0 1 0 0 1e-20", "a5 5 0 008 4 5 5 0 10-8-4")
   expect_full_circle("<path d='M7 7{arcs}z'/>")
 }
+
+test "a picture is known by its first character" {
+  expect is_picture(each("<", "\u{feff}<svg", " \r\n\t<?xml", "\u{feff}\n<!--"))
+  expect not is_picture(each("", "\u{feff}", "0,0 1,1", "# <svg>\n0,0 1,1"))
+}

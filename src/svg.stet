@@ -9,6 +9,7 @@ import ./svg_style { Paint }
 import ./svg_transform
 import ./tracing { Untraceable }
 import ./transform { Transform }
+import ./xml_encoding
 
 pub type Refusal =
   | damaged(reason: Text)
@@ -58,12 +59,10 @@ data Group { placement: Placement = :placed(Transform.identity()), paint: Paint 
 type Placement = placed(Transform) | misplaced(Element, Flaw)
 
 // No drawing begins with `<`.
-pub fn is_picture(file: [u8]) -> Bool {
-  (file.strip_prefix("\u{feff}") else file).trim_start().starts_with("<")
-}
+pub fn is_picture(file: [u8]) -> Bool { xml_encoding.starts_with_tag(file) }
 
 pub fn trace(file: [u8]) -> List<Polyline> fails Refusal {
-  text = file.utf8() else fail :damaged("it isn't UTF-8")
+  text = xml_encoding.decode(file) else fail :damaged("its bytes don't fit its encoding")
   outlines = drawn_outlines(text) catch xml.ParseError(e) { fail Refusal.damaged("{e}") }
   tracing.to_paths(outlines) catch e { fail :untraceable(e) }
 }

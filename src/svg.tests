@@ -258,3 +258,12 @@ test "a picture is known by its first character" {
   expect is_picture(each("<", "\u{feff}<svg", " \r\n\t<?xml", "\u{feff}\n<!--"))
   expect not is_picture(each("", "\u{feff}", "0,0 1,1", "# <svg>\n0,0 1,1"))
 }
+
+test "a picture needn't be in UTF-8" {
+  latin_1 =
+    concat([`<?xml version="1.0" encoding="ISO-8859-1"?><svg id="`, [0xe9], `">`, dash, "</svg>"])
+  utf_16 = concat([[0xff, 0xfe], "<svg>{dash}</svg>".bytes.flat_map(byte => [byte, 0])])
+  file = each(latin_1, utf_16)
+  expect is_picture(file) and outcome(file) == dash_drawing
+  expect trace(concat([`<svg id="`, [0xe9], `"/>`])) fails :damaged(_)
+}

@@ -34,6 +34,8 @@ pub fn Curve.reach(self) -> F64 {
   }
 }
 
+pub fn Curve.middle(self) -> Vector { @at(@duration() / 2.0) }
+
 // Returns the points between the ends where the curve turns back on either axis.
 pub fn Curve.extremes(self) -> List<Vector> { @turning_times().map(time => @at(time)) }
 

@@ -4,7 +4,12 @@ import ./transform { Transform, Vector }
 
 // Each segment begins where the one before it ends, so an outline can't have a gap. A closed one
 // then goes straight back to its start.
-pub data Outline { start: Vector, segments: List<Segment> = [], is_closed: Bool = false }
+pub data Outline {
+  start: Vector,
+  segments: List<Segment> = [],
+  is_closed: Bool = false,
+  error: F64 = 0.0,  // how far rounding may have moved it, in the steps that it has been through
+}
 
 // A segment with no curve is straight.
 pub data Segment { to: Vector, curve: Curve? = none }
@@ -22,7 +27,8 @@ pub fn Outline.transformed(self, transform: Transform) -> Outline {
     curve: segment.curve?.transformed(transform.matrix),
   })
 
-  Outline { start: transform.apply(@start), segments, is_closed: @is_closed }
+  error = transform.error_for(@reach(), @error)
+  Outline { start: transform.apply(@start), segments, is_closed: @is_closed, error }
 }
 
 // No part of the outline is further than this from 0,0 on either axis.

@@ -267,3 +267,33 @@ test "a picture needn't be in UTF-8" {
   expect is_picture(file) and outcome(file) == dash_drawing
   expect trace(concat([`<svg id="`, [0xe9], `"/>`])) fails :damaged(_)
 }
+
+test "a picture that rounding would spoil is refused" {
+  shapes = each(
+    `<rect x="1e17" width="1" height="1"/>`,
+    `<rect x="1e17" width="1" height="1" transform="translate(-1e17)"/>`,
+    `<path d="M1e17 0m1 0m-1e17 0v1M0 0v1"/>`,
+    `<line y2="1"/><line y2="1" transform="translate(1e17) translate(1) translate(-1e17)"/>`,
+    `<rect width="1" height="1" transform="matrix(1 0 1e17 1 0 0) skewX(45) matrix(1 0 -1e17 1 0 0)"/>`,
+    `<line x2="1"/><line y2="1" transform="scale(1e-200)scale(1e-200)scale(1e200)scale(1e200)"/>`,
+    `<rect width="1" height="1" transform="skewX(90)"/>`,
+    `<line x2="1" transform="rotate(123456789012345678)"/>`,
+    `<path d="M1000000000.1 0A.1 .1 0 0 1 1000000000.3 0"/>`,
+    `<path d="M1 1A5 5 0 1 1 1.000000000000001 1.000000000000002"/>`,
+    `<circle r="1e-320"/>`,
+  )
+  expect trace("<svg>{shapes}</svg>") fails :untraceable(:imprecise)
+}
+
+test "a picture far from 0,0 is traced as it is near there" {
+  shapes = "<path d='MX 0h3v1.1a1.5 1.5 0 0 1-3 0t1-1z'/><path d='MX 0A1.5 1.5 0 0 1 X 3'/>"
+  near = trace("<svg>{shapes.replace("X", "0")}</svg>").flatten()
+  far = trace("<svg>{shapes.replace("X", "1e9")}<path d='m1e99 0'/></svg>").flatten()
+  expect far.size == near.size
+  for i, place in far { expect place.squared_distance(near[i]) <= 2 }
+}
+
+test "ordinary transforms can nest deeply" {
+  group = "<g transform='{each("translate(1 .1)", "rotate(45)", "scale(2) scale(.5)")}'>"
+  expect traced(group.repeat(8000) + dash + "</g>".repeat(8000)) == dash_drawing
+}

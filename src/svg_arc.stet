@@ -1,6 +1,7 @@
 // Works out a path's arc, which SVG gives by its ends and not by its center.
 import vectors { vec2 }
 import ./curve { Curve }
+import ./rounding
 import ./transform { Matrix, Vector }
 
 pub data Arc {
@@ -30,4 +31,17 @@ pub fn Arc.curve_to(self, end: Vector) -> Curve {
   Curve.arc(tangent.perpendicular().scale(-way), tangent, 2.0 * sin.atan2(cos))
     .transformed(Matrix.scale(shape.x * radius, shape.y * radius))
     .transformed(Matrix.rotation(@tilt))
+}
+
+// Returns how far the curve can move if its end is wrong by `end_error`. That's much further for
+// half an ellipse, or for nearly a whole one, so this tries it.
+pub fn Arc.error_for(self, end: Vector, end_error: F64) -> F64 {
+  curve = @curve_to(end)
+  nudge = end_error + rounding.error(end.max_abs_component())
+  var error = 0.0
+  for way in [vec2(nudge, 0.0), vec2(-nudge, 0.0), vec2(0.0, nudge), vec2(0.0, -nudge)] {
+    error = max(error, (@curve_to(end + way).middle() - curve.middle()).max_abs_component())
+  }
+
+  error + rounding.error(@tilt) * curve.reach()
 }

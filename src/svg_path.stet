@@ -3,6 +3,7 @@ import scan { Scanner }
 import vectors { vec2 }
 import ./curve { Curve }
 import ./outline { Outline, Segment }
+import ./rounding
 import ./svg_arc { Arc }
 import ./svg_numbers { Flaw }
 import ./transform { Vector }
@@ -26,6 +27,7 @@ type Pen {
   finished: List<Outline> = [],
   current: Outline = Outline { start: zero },
   mirrored: Control? = none,
+  drift: F64 = 0.0,  // how much rounding has built up since the last absolute move
 }
 
 // The last command's last control point, mirrored in its end, and as an offset from there. A smooth
@@ -72,32 +74,39 @@ fn has_more_numbers(edit input: Scanner) -> Bool {
 fn Pen.follow(edit self, command: Command, numbers: [F64], is_relative: Bool) {
   from = @position()
   origin = if is_relative { from } else { zero }
-  to = match command {
-    :close => @current.start
-    :horizontal => vec2(origin.x + numbers[0], from.y)
-    :vertical => vec2(from.x, origin.y + numbers[0])
-    else => origin + pair(numbers, numbers.size - 2)
+
+  // A curve's points are offsets from its start, and so is `end`.
+  shift = origin - from
+
+  // The end as it would be written with both of its numbers.
+  written = match command {
+    :close => zero
+    :horizontal => vec2(numbers[0], -shift.y)
+    :vertical => vec2(-shift.x, numbers[0])
+    else => pair(numbers, numbers.size - 2)
   }
 
-  // A curve's points are offsets from its start.
-  shift = origin - from
+  (to, end) = (origin + written, shift + written)
+  if is_relative { @drift += rounding.sum_error(from, written) }
   mirrored = @mirrored.take()
   match command {
-    :move => @move_to(to)
+    :move => {
+      if not is_relative { @drift = 0.0 }
+      @move_to(to)
+    }
     :close => @close()
     :line | :horizontal | :vertical => @add(Segment { to })
-    :cubic => {
-      (first, second) = (shift + pair(numbers, 0), shift + pair(numbers, 2))
-      @add_cubic(to, first, second, shift + pair(numbers, 4))
-    }
+    :cubic => @add_cubic(to, shift + pair(numbers, 0), shift + pair(numbers, 2), end)
     :smooth_cubic => {
       first = if mirrored is some(:cubic(control)) { control } else { zero }
-      @add_cubic(to, first, shift + pair(numbers, 0), shift + pair(numbers, 2))
+      @add_cubic(to, first, shift + pair(numbers, 0), end)
     }
-    :quadratic => @add_quadratic(to, shift + pair(numbers, 0), shift + pair(numbers, 2))
+    :quadratic => @add_quadratic(to, shift + pair(numbers, 0), end)
     :smooth_quadratic => {
+      // Each of these takes on the error in the control point before it.
       first = if mirrored is some(:quadratic(control)) { control } else { zero }
-      @add_quadratic(to, first, shift + pair(numbers, 0))
+      @drift += rounding.error(first.max_abs_component() + shift.max_abs_component())
+      @add_quadratic(to, first, end)
     }
     :arc => {
       arc = Arc {
@@ -107,7 +116,8 @@ fn Pen.follow(edit self, command: Command, numbers: [F64], is_relative: Bool) {
         is_clockwise: numbers[4] == 1.0,
       }
 
-      @add_arc(to, arc, shift + pair(numbers, 5))
+      misread = @drift + rounding.reading_error(from) + rounding.reading_error(to)
+      @add_arc(to, arc, end, if is_relative { 0.0 } else { misread })
     }
   }
 }
@@ -124,10 +134,10 @@ fn Pen.add_quadratic(edit self, to: Vector, control: Vector, end: Vector) {
   @mirrored = :quadratic(end - control)
 }
 
-fn Pen.add_arc(edit self, to: Vector, arc: Arc, end: Vector) {
+fn Pen.add_arc(edit self, to: Vector, arc: Arc, end: Vector, end_error: F64) {
   if end == zero { return }
   if arc.radii.x == 0.0 or arc.radii.y == 0.0 { return @add(Segment { to }) }
-  @add(Segment { to, curve: arc.curve_to(end) })
+  @add(Segment { to, curve: arc.curve_to(end) }, arc.error_for(end, end_error))
 }
 
 fn Pen.position(self) -> Vector {
@@ -135,14 +145,15 @@ fn Pen.position(self) -> Vector {
 }
 
 fn Pen.move_to(edit self, start: Vector) {
-  ended = replace(edit @current, Outline { start })
+  ended = replace(edit @current, Outline { start, error: @drift })
   if ended.is_closed or not ended.segments.is_empty() { @finished.push(ended) }
 }
 
 fn Pen.close(edit self) { @current.is_closed = true }
 
 // What follows a closed subpath is a new one, from the same start.
-fn Pen.add(edit self, segment: Segment) {
+fn Pen.add(edit self, segment: Segment, error: F64 = 0.0) {
   if @current.is_closed { @move_to(@current.start) }
   @current.segments.push(segment)
+  @current.error = max(@current.error, @drift + error)
 }

@@ -29,6 +29,8 @@ test "a path that's misspelled is refused" {
   expect parse("M0 0A5 5 0 {each("2 1", "1 -1", "1.0 1", "1")} 3 3") fails :malformed
 }
 
+fn segments(text: Str) -> List<List<Segment>> { parse(text).map(outline => outline.segments) }
+
 test "a curve's short spellings mean the same as its long one" {
   (short, long) = each(
     ("c1 2 3 4 5 6 1 0 2 0 3 3", "C2 3 4 5 6 7C7 7 8 7 9 10"),
@@ -42,5 +44,5 @@ test "a curve's short spellings mean the same as its long one" {
     ("A0 5 0 1 1 3 3a5 0 0 0 0 1 1", "L3 3 4 4"),
     ("Q2 3 4 5zT9 9", "Q2 3 4 5zM1 1Q1 1 9 9"),
   )
-  expect parse("M1 1" + short) == parse("M1 1" + long)
+  expect segments("M1 1" + short) == segments("M1 1" + long)
 }

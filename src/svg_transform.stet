@@ -1,6 +1,7 @@
 // Reads SVG's `transform` attribute.
 import scan
 import vectors { vec2 }
+import ./rounding
 import ./svg_numbers { Flaw }
 import ./transform { Matrix, Transform }
 
@@ -39,10 +40,13 @@ fn with_step(outer: Transform, name: Str, numbers: [F64]) -> Transform? {
 }
 
 fn rotated(outer: Transform, degrees: F64) -> Transform {
-  outer.after(Matrix.rotation(degrees.to_radians()))
+  outer.after(Matrix.rotation(degrees.to_radians()), rounding.error(degrees.to_radians()))
 }
 
 fn skewed(outer: Transform, x_degrees: F64, y_degrees: F64) -> Transform {
   (x_slope, y_slope) = (x_degrees.to_radians().tan(), y_degrees.to_radians().tan())
-  outer.after(Matrix { x: vec2(1.0, y_slope), y: vec2(x_slope, 1.0) })
+
+  // Near a right angle, the least change in the angle is a huge one in the slope.
+  error = rounding.error((x_degrees + y_degrees).to_radians()) * (1.0 + (x_slope + y_slope).powi(2))
+  outer.after(Matrix { x: vec2(1.0, y_slope), y: vec2(x_slope, 1.0) }, error)
 }

@@ -7,8 +7,11 @@ import ./transform { Vector }
 // The longer side of the box around the outlines, in the drawing's units.
 const full_size = 64_000.0
 
-// How far a stroke may be from its curve, in the drawing's units, before its ends are rounded.
+// A stroke has to be within 8 units of its outline. Flattening a curve takes 4 of them, and going
+// to the nearest whole point 0.71. An error in the floats counts three times, since it can move the
+// outline, the middle of the box and its size.
 const curve_tolerance = 4.0
+const error_tolerance = 1.0
 
 // This leaves room to scale a number without overflow.
 const largest_number = 1e300
@@ -17,6 +20,7 @@ pub table Untraceable | message: Str {
   empty               | "the picture has nothing to draw"
   one_point           | "the picture is all at one point"
   too_large           | "the picture's numbers are too large to work with"
+  imprecise           | "the picture's numbers are too large, for its size, to work with"
 }
 
 // The box around the outlines, in the picture's units.
@@ -39,7 +43,13 @@ fn Frame.around(outlines: [Outline]) -> Frame fails Untraceable {
   }
 
   if low == high { fail :one_point }
-  Frame { low, size: high - low }
+  frame = Frame { low, size: high - low }
+  if frame.unit() < F64.smallest_normal() { fail :imprecise }
+  if not outlines.all(outline => outline.error <= error_tolerance * frame.unit()) {
+    fail :imprecise
+  }
+
+  frame
 }
 
 // The length in the picture of one of the drawing's units.

@@ -1,5 +1,6 @@
 // Moves, turns, scales and skews the plane.
 import vectors { Vec2, vec2 }
+import ./rounding
 
 pub type Vector = Vec2<F64>
 
@@ -16,7 +17,18 @@ pub fn Matrix.rotation(angle: F64) -> Matrix {
 
 pub fn Matrix.apply(self, offset: Vector) -> Vector { @x.scale(offset.x) + @y.scale(offset.y) }
 
-pub type Transform { pub readonly matrix: Matrix, shift: Vector }
+// The most that the matrix multiplies any length by.
+fn Matrix.stretch(self) -> F64 {
+  ((@x.x + @y.y).hypot(@x.y - @y.x) + (@x.x - @y.y).hypot(@x.y + @y.x)) / 2.0
+}
+
+// Huge numbers can cancel and leave only their rounding, so a transform keeps bounds on that.
+pub type Transform {
+  pub readonly matrix: Matrix,
+  shift: Vector,
+  matrix_error: F64 = 0.0,  // for each unit of length that it's applied to
+  shift_error: F64 = 0.0,
+}
 
 pub fn Transform.identity() -> Transform {
   Transform { matrix: Matrix.scale(1.0, 1.0), shift: vec2(0.0, 0.0) }
@@ -24,12 +36,28 @@ pub fn Transform.identity() -> Transform {
 
 pub fn Transform.apply(self, point: Vector) -> Vector { @matrix.apply(point) + @shift }
 
-// Returns the transform that moves a point by the offset, and then applies this one.
-pub fn Transform.after_move(self, offset: Vector) -> Transform {
-  Transform { ..self, shift: @apply(offset) }
+// Returns how wrong `apply` can be, for a point within `reach` of 0,0 that's wrong by `error`.
+pub fn Transform.error_for(self, reach: F64, error: F64) -> F64 {
+  @matrix.stretch() * (error + rounding.error(reach))
+    + @matrix_error * reach
+    + @shift_error
+    + rounding.error(@shift.max_abs_component())
 }
 
-// Returns the transform that applies the matrix, and then this one.
-pub fn Transform.after(self, inner: Matrix) -> Transform {
-  Transform { ..self, matrix: Matrix { x: @matrix.apply(inner.x), y: @matrix.apply(inner.y) } }
+// Returns the transform that moves a point by the offset, and then applies this one.
+pub fn Transform.after_move(self, offset: Vector) -> Transform {
+  (step, reach) = (@matrix.apply(offset), offset.max_abs_component())
+  error =
+    (@matrix_error + rounding.error(@matrix.stretch())) * reach + rounding.sum_error(@shift, step)
+  Transform { ..self, shift: @shift + step, shift_error: @shift_error + error }
+}
+
+// Returns the transform that applies the matrix, and then this one. `error` is how wrong the matrix
+// can be, beyond the rounding of its own numbers.
+pub fn Transform.after(self, inner: Matrix, error: F64 = 0.0) -> Transform {
+  matrix = Matrix { x: @matrix.apply(inner.x), y: @matrix.apply(inner.y) }
+  matrix_error = @matrix_error * inner.stretch()
+    + @matrix.stretch() * (error + rounding.error(inner.stretch()))
+    + rounding.error(matrix.stretch())
+  Transform { ..self, matrix, matrix_error }
 }

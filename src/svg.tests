@@ -1,3 +1,4 @@
+import random
 import ./geometry { Bounds }
 import ./helpers { point }
 
@@ -296,4 +297,52 @@ test "a picture far from 0,0 is traced as it is near there" {
 test "ordinary transforms can nest deeply" {
   group = "<g transform='{each("translate(1 .1)", "rotate(45)", "scale(2) scale(.5)")}'>"
   expect traced(group.repeat(8000) + dash + "</g>".repeat(8000)) == dash_drawing
+}
+
+// Ordinary numbers, and those that are likeliest to overflow, vanish or cancel.
+table Extreme        | spelling: Str {
+  zero               | "0"
+  one                | "1"
+  minus_one          | "-1"
+  tenth              | ".1"
+  right_angle        | "90"
+  far                | "1e9"
+  past_whole_numbers | "-1e17"
+  huge               | "1e160"
+  near_the_limit     | "9e299"
+  largest            | "-1.7e308"
+  tiny               | "1e-160"
+  smallest           | "5e-324"
+}
+
+test "any numbers give a drawing that sound accepts, or are refused" (seed: Int) {
+  var rng = random.new(seed)
+  template = each(
+    `<path d="M# #C# # # # # #s# # # #"/>`,
+    `<path d="m# #q# # # #T# #z"/>`,
+    `<path d="M# #A# # # 1 0 # #"/>`,
+    `<path d="M0 0a# # # 0 1 # #"/>`,
+    `<ellipse rx="#" ry="#" transform="matrix(# # # # # #)"/>`,
+    `<rect width="#" height="#" rx="#" transform="rotate(#) skewX(#)"/>`,
+  )
+  for _ in 0..20 {
+    shape = template.char_list().map(char => {
+      if char == '#' { "{Extreme.all[rng.below(Extreme.all.size)].spelling} " } else { "{char}" }
+    })
+
+    paths = trace("<svg>{shape.join("")}</svg>") catch _ { continue }
+    expect drawing.parse(drawing.format(paths)) == drawing.Drawing.of(paths)
+    expect paths.flatten().map(it => max(it.x.abs(), it.y.abs())).max() == 32_000
+    expect paths.flatten().size <= 1000
+  }
+}
+
+test "a circle that's made of Bézier curves takes at most 400 strokes" {
+  quarters = "M0 9C5 9 9 5 9 0S5-9 0-9-9-5-9 0-5 9 0 9z"
+  expect trace("<svg><path d='{quarters}'/></svg>")[0].size - 1 <= 400
+}
+
+test "an arc whose angle is too small to square is refused" {
+  arc = each("1e9 1e300 0 0 1 1e-160 0", "1e9 -1.7e308 -1 0 1 1e-160 5e-324")
+  expect trace("<svg><path d='M0 0a{arc}'/></svg>") fails :untraceable(:imprecise)
 }

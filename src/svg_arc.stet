@@ -43,5 +43,7 @@ pub fn Arc.error_for(self, end: Vector, end_error: F64) -> F64 {
     error = max(error, (@curve_to(end + way).middle() - curve.middle()).max_abs_component())
   }
 
-  error + rounding.error(@tilt) * curve.reach()
+  // The curve is worked out from ratios, and the least of them may be too small for a float.
+  least = min(min(@radii.x, @radii.y), end.max_abs_component()) / @radii.max_abs_component()
+  error + (rounding.error(@tilt) + rounding.error(least) / least) * curve.reach()
 }

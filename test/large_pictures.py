@@ -1,0 +1,45 @@
+#!/usr/bin/env python3
+"""Gives $PROGRAM pictures that are large or deeply nested, which mustn't crash or hang it."""
+import os
+import random
+import subprocess
+
+PROGRAM = os.environ["PROGRAM"]
+DASH, DASH_DRAWING = '<line x2="1"/>', b"-32000,0 32000,0\n"
+DEPTH = 1_000_000
+
+
+def run(contents, *arguments):
+    picture = f"<svg>{contents}</svg>".encode()
+    return subprocess.run([PROGRAM, *arguments], input=picture, capture_output=True, timeout=20)
+
+
+def numbers(count):
+    return " ".join(f"{random.uniform(1, 1000):.2f}" for _ in range(count))
+
+
+def check_thousands_of_curves():
+    curves = "".join(
+        f'<path d="M{numbers(2)}C{numbers(6)}A{numbers(3)} 0 1 {numbers(2)}"/>' for _ in range(2000)
+    )
+    assert len(run(curves, "trace", "-").stdout.splitlines()) == 2000
+    assert run(curves, "sound", "-", "-o", "/dev/null", "--length", "60s").returncode == 0
+
+
+def check_deep_nesting():
+    for contents in [
+        '<g transform="translate(1)">' * DEPTH + DASH + "</g>" * DEPTH,
+        '<g transform="?">\n' * DEPTH + "</g>" * DEPTH + DASH,
+        "<defs>" * DEPTH + "</defs>" * DEPTH + DASH,
+        f'<g style="a:{"(" * DEPTH}">{DASH}</g>',
+    ]:
+        assert run(contents, "trace", "-").stdout == DASH_DRAWING, contents[:40]
+
+    for contents in ["<g>" * DEPTH, '<g transform="scale(2)">' * DEPTH + DASH + "</g>" * DEPTH]:
+        refused = run(contents, "trace", "-")
+        assert refused.returncode == 1 and refused.stdout == b"", contents[:40]
+
+
+random.seed(14)
+check_thousands_of_curves()
+check_deep_nesting()

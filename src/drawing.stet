@@ -65,6 +65,18 @@ spec fn is_part_of(stroke: Stroke, path: [Point]) -> Bool {
   }
 }
 
+pub proof fn one_stroke_is_enough(paths: [Polyline]) {
+  require paths.size > 0 and paths[0].size >= 2 and paths[0][0] != paths[0][1]
+
+  claim Drawing.of(paths) is not none
+
+  spec (a, b) = (paths[0][0], paths[0][1])
+  prove is_part_of(
+    if a < b { Stroke { from: a, to: b } } else { Stroke { from: b, to: a } },
+    paths[0],
+  )
+}
+
 pub fn parse(text: [u8]) -> Drawing fails Unreadable {
   claim never panics
 

@@ -44,6 +44,11 @@ pub fn Outline.reach(self) -> F64 {
 
 // Returns the corners in order, and between them the points that `pick` chooses on each curve.
 pub fn Outline.points(self, pick: fn(Curve) -> List<Vector>) -> List<Vector> {
+  claim result.size > 0 and identical(result[0], @start)
+  claim every segment in @segments {
+    any point in result { identical(point, segment.to) }
+  }
+
   var points: List<Vector> = [@start], from = @start
   for segment in @segments {
     if segment.curve is some(curve) { points += pick(curve).map(offset => from + offset) }

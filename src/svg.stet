@@ -1,7 +1,7 @@
 // Finds what's drawn in an SVG picture, and traces it.
 import scan
 import xml
-import ./drawing { Polyline }
+import ./drawing { Drawing, Polyline }
 import ./outline { Outline }
 import ./svg_numbers { Flaw }
 import ./svg_shapes { BadAttribute, Shape }
@@ -62,9 +62,18 @@ type Placement = placed(Transform) | misplaced(Element, Flaw)
 pub fn is_picture(file: [u8]) -> Bool { xml_encoding.starts_with_tag(file) }
 
 pub fn trace(file: [u8]) -> List<Polyline> fails Refusal {
+  // It's a drawing that `sound` accepts.
+  claim if succeeds {
+    every path in result { tracing.is_all_strokes(path) }
+  }
+
+  claim if succeeds { Drawing.of(result) is not none }
+
   text = xml_encoding.decode(file) else fail :damaged("its bytes don't fit its encoding")
   outlines = drawn_outlines(text) catch xml.ParseError(e) { fail Refusal.damaged("{e}") }
-  tracing.to_paths(outlines) catch e { fail :untraceable(e) }
+  paths = tracing.to_paths(outlines) catch e { fail :untraceable(e) }
+  proof drawing.one_stroke_is_enough(paths)
+  paths
 }
 
 fn drawn_outlines(text: Str) -> List<Outline> fails Refusal | xml.ParseError {

@@ -27,6 +27,17 @@ pub table Untraceable | message: Str {
 data Frame { low: Vector, size: Vector }
 
 pub fn to_paths(outlines: [Outline]) -> List<Polyline> fails Untraceable {
+  claim if succeeds { result.size == outlines.size and result.size > 0 }
+  claim if succeeds {
+    every path in result { is_all_strokes(path) }
+  }
+
+  claim if succeeds {
+    every i, outline in outlines {
+      if outline.is_closed { is_loop_or_dot(result[i]) }
+    }
+  }
+
   frame = Frame.around(outlines)
   outlines.map(outline => path_of(outline, frame))
 }
@@ -70,17 +81,50 @@ fn coordinate(length: F64) -> i16 {
 }
 
 fn path_of(outline: Outline, frame: Frame) -> Polyline {
-  start = frame.nearest_point(outline.start)
-  var path: Polyline = [start]
-  for place in outline.points(curve => curve.flattened(curve_tolerance * frame.unit())) {
-    go_to(edit path, frame.nearest_point(place))
+  claim is_all_strokes(result)
+  claim if outline.is_closed { is_loop_or_dot(result) }
+
+  // It begins at the outline's start, and keeps every corner.
+  claim result[0] == frame.nearest_point(outline.start)
+  claim every segment in outline.segments { result.has(frame.nearest_point(segment.to)) }
+
+  places = outline.points(curve => curve.flattened(curve_tolerance * frame.unit()))
+  joined(places.map(place => frame.nearest_point(place)), outline.is_closed)
+}
+
+// Returns the path through the points, without any that equals the one before.
+fn joined(points: [Point], is_closed: Bool) -> Polyline {
+  require points.size > 0
+
+  claim is_all_strokes(result) and result[0] == points[0]
+  claim if is_closed { is_loop_or_dot(result) }
+
+  // No point is lost, and none is made up, except for the end of a dot.
+  claim every point in points { result.has(point) }
+  claim if every point in points { point == points[0] } {
+    is_dot(result)
+  } else {
+    every point in result { points.has(point) }
   }
 
-  if outline.is_closed { go_to(edit path, start) }
-  if path.size == 1 { path.push(Point { x: start.x + 1, y: start.y }) }
+  start = points[0]
+  var path: Polyline = [start]
+  for point in points {
+    if point != path[path.size - 1] { path.push(point) }
+  }
+
+  if path.size == 1 { return [start, Point { x: start.x + 1, y: start.y }] }
+  if is_closed and start != path[path.size - 1] { path.push(start) }
   path
 }
 
-fn go_to(edit path: Polyline, point: Point) {
-  if path.last() != point { path.push(point) }
+// The path has a stroke, and no point of it equals the one before.
+pub spec fn is_all_strokes(path: [Point]) -> Bool {
+  path.size >= 2 and every i in 1..path.size { path[i - 1] != path[i] }
+}
+
+spec fn is_loop_or_dot(path: [Point]) -> Bool { is_dot(path) or path.first() == path.last() }
+
+spec fn is_dot(path: [Point]) -> Bool {
+  path.size == 2 and path[1].x == path[0].x + 1 and path[1].y == path[0].y
 }

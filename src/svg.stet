@@ -77,6 +77,8 @@ pub fn trace(file: [u8]) -> List<Polyline> fails Refusal {
 }
 
 fn drawn_outlines(text: Str) -> List<Outline> fails Refusal | xml.ParseError {
+  claim never panics
+
   var reader = xml.new_reader(text, xml_limits), outlines = List<Outline>()
   lines = scan.LineIndex.new(text)
 

@@ -11,10 +11,13 @@ pub data Arc {
   is_clockwise: Bool,  // as it looks with y going down
 }
 
+// Without both, it's a straight line.
+pub fn Arc.has_radii(self) -> Bool { @radii.x > 0.0 and @radii.y > 0.0 }
+
 // Returns the curve that ends at this offset from its start. Radii that are too small to reach
 // grow until they do. The center is never worked out, since a huge ellipse's would be imprecise.
 pub fn Arc.curve_to(self, end: Vector) -> Curve {
-  require @radii.x > 0.0 and @radii.y > 0.0
+  require @has_radii()
 
   // The work is done where the ellipse is a circle, as large as its longer radius.
   longer = @radii.max_abs_component()
@@ -36,6 +39,8 @@ pub fn Arc.curve_to(self, end: Vector) -> Curve {
 // Returns how far the curve can move if its end is wrong by `end_error`. That's much further for
 // half an ellipse, or for nearly a whole one, so this tries it.
 pub fn Arc.error_for(self, end: Vector, end_error: F64) -> F64 {
+  require @has_radii()
+
   curve = @curve_to(end)
   nudge = end_error + rounding.error(end.max_abs_component())
   var error = 0.0

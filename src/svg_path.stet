@@ -136,7 +136,7 @@ fn Pen.add_quadratic(edit self, to: Vector, control: Vector, end: Vector) {
 
 fn Pen.add_arc(edit self, to: Vector, arc: Arc, end: Vector, end_error: F64) {
   if end == zero { return }
-  if arc.radii.x == 0.0 or arc.radii.y == 0.0 { return @add(Segment { to }) }
+  if not arc.has_radii() { return @add(Segment { to }) }
   @add(Segment { to, curve: arc.curve_to(end) }, arc.error_for(end, end_error))
 }
 

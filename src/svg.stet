@@ -1,6 +1,5 @@
 // Finds what's drawn in an SVG picture, and traces it.
-import scan
-import xml
+import scan { ParseError }
 import ./drawing { Drawing, Polyline }
 import ./outline { Outline }
 import ./svg_numbers { Flaw }
@@ -10,6 +9,7 @@ import ./svg_transform
 import ./tracing { Untraceable }
 import ./transform { Transform }
 import ./xml_encoding
+import ./xml_tags { Namespace, Reader, Tag }
 
 pub type Refusal =
   | damaged(reason: Text)
@@ -35,20 +35,8 @@ pub Refusal is Shown {
   }
 }
 
-fn Element.at(tag: xml.Reader, lines: scan.LineIndex) -> Element {
-  Element { name: tag.local_name, line: lines.line_at(tag.tag_offset()) }
-}
-
+fn Element.of(tag: Tag) -> Element { Element { name: tag.name, line: tag.line } }
 fn Element.label(self) -> Text { "line {@line}: <{@name}>" }
-
-const svg_namespace = "http://www.w3.org/2000/svg"
-
-// The reader doesn't recurse, so it needs no limits. It never follows a DOCTYPE to another file.
-const xml_limits = xml.Limits {
-  max_depth: Int.max_value(),
-  max_attributes: Int.max_value(),
-  skip_doctype: true,
-}
 
 type Role = group | shape(Shape) | unsupported | skipped
 
@@ -70,37 +58,42 @@ pub fn trace(file: [u8]) -> List<Polyline> fails Refusal {
   claim if succeeds { Drawing.of(result) is not none }
 
   text = xml_encoding.decode(file) else fail :damaged("its bytes don't fit its encoding")
-  outlines = drawn_outlines(text) catch xml.ParseError(e) { fail Refusal.damaged("{e}") }
+  outlines = drawn_outlines(text) catch ParseError(e) { fail Refusal.damaged("{e}") }
   paths = tracing.to_paths(outlines) catch e { fail :untraceable(e) }
   proof drawing.one_stroke_is_enough(paths)
   paths
 }
 
-fn drawn_outlines(text: Str) -> List<Outline> fails Refusal | xml.ParseError {
+fn drawn_outlines(text: Str) -> List<Outline> fails Refusal | ParseError {
   claim never panics
 
-  var reader = xml.new_reader(text, xml_limits), outlines = List<Outline>()
-  lines = scan.LineIndex.new(text)
+  var reader = Reader.new(text), outlines = List<Outline>()
 
   // The open groups are kept in a list, since recursion would limit how deeply they can nest.
-  var groups = List<Group>(), root_namespace = ""
+  var groups = List<Group>(), root_namespace = Namespace.absent
   while reader.next() is some(event) {
-    if event is :close { _ = groups.pop() }
-    if event is not :open { continue }
+    :open(tag) = event else {
+      _ = groups.pop()
+      continue
+    }
 
     is_root = groups.is_empty()
-    if is_root { root_namespace = namespace_of_root(reader) }
+    if is_root {
+      if tag.name != "svg" or tag.namespace is :other { fail Refusal.not_svg }
+      root_namespace = tag.namespace
+    }
+
     outer = groups.last() else Group {}
-    paint = outer.paint.passed_to(reader)
-    match role_of(reader, is_root, root_namespace) {
+    paint = outer.paint.passed_to(tag)
+    match role_of(tag, is_root, root_namespace) {
       :group => {
-        groups.push(Group { placement: placement_in(outer.placement, reader, lines), paint })
+        groups.push(Group { placement: placement_in(outer.placement, tag), paint })
         continue
       }
       :shape(shape) => if paint.is_visible() {
-        outlines += placed_outlines(shape, outer.placement, reader, lines)
+        outlines += placed_outlines(shape, outer.placement, tag)
       }
-      :unsupported => fail Refusal.unsupported(Element.at(reader, lines))
+      :unsupported => fail Refusal.unsupported(Element.of(tag))
       :skipped => {}
     }
 
@@ -110,57 +103,44 @@ fn drawn_outlines(text: Str) -> List<Outline> fails Refusal | xml.ParseError {
   outlines
 }
 
-fn namespace_of_root(tag: xml.Reader) -> Text fails Refusal {
-  if tag.local_name != "svg" or not ["", svg_namespace].has(tag.uri) { fail :not_svg }
-  tag.uri
-}
-
-fn role_of(tag: xml.Reader, is_root: Bool, root_namespace: Str) -> Role {
-  is_svg = tag.uri == svg_namespace or tag.uri == root_namespace
+// If the root has no namespace, then an element with none is SVG's too.
+fn role_of(tag: Tag, is_root: Bool, root_namespace: Namespace) -> Role {
+  is_svg = tag.namespace is :svg or tag.namespace == root_namespace
   if not is_svg or not svg_style.is_displayed(tag) { return :skipped }
 
-  match tag.local_name {
+  match tag.name {
     "svg" if is_root => :group
     "g" | "a" => :group
     "text" | "image" | "use" | "switch" | "foreignObject" | "svg" => :unsupported
-    else => if Shape.from_name(tag.local_name) is some(shape) { :shape(shape) } else { :skipped }
+    else => if Shape.from_name(tag.name) is some(shape) { :shape(shape) } else { :skipped }
   }
 }
 
-fn placement_in(outer: Placement, tag: xml.Reader, lines: scan.LineIndex) -> Placement {
+fn placement_in(outer: Placement, tag: Tag) -> Placement {
   :placed(transform) = outer else return outer
-  :placed(own_transform(tag, transform) catch flaw {
-    return :misplaced(Element.at(tag, lines), flaw)
-  })
+  :placed(own_transform(tag, transform) catch flaw { return :misplaced(Element.of(tag), flaw) })
 }
 
-fn placed_outlines(
-  shape: Shape,
-  outer: Placement,
-  tag: xml.Reader,
-  lines: scan.LineIndex,
-) -> List<Outline> fails Refusal {
-  element = Element.at(tag, lines)
+fn placed_outlines(shape: Shape, outer: Placement, tag: Tag) -> List<Outline> fails Refusal {
   transform = match outer {
     :placed(inherited) => own_transform(tag, inherited) catch flaw {
-      fail :bad_shape(element, BadAttribute { name: "transform", flaw })
+      fail :bad_shape(Element.of(tag), BadAttribute { name: "transform", flaw })
     }
-    :misplaced(group, flaw) => fail :bad_group(element, group, flaw)
+    :misplaced(group, flaw) => fail :bad_group(Element.of(tag), group, flaw)
   }
 
-  outlines = svg_shapes.outlines(shape, tag) catch bad { fail :bad_shape(element, bad) }
+  outlines = svg_shapes.outlines(shape, tag) catch bad { fail :bad_shape(Element.of(tag), bad) }
   outlines.map(outline => outline.transformed(transform))
 }
 
-fn own_transform(tag: xml.Reader, inherited: Transform) -> Transform fails Flaw {
+fn own_transform(tag: Tag, inherited: Transform) -> Transform fails Flaw {
   svg_transform.parse(tag.attribute("transform") else "", inherited)
 }
 
 // Reads to the end of the element that has just opened.
-fn skip_contents(edit reader: xml.Reader) fails xml.ParseError {
+fn skip_contents(edit reader: Reader) fails ParseError {
   var depth = 1
   while depth > 0 and reader.next() is some(event) {
-    if event is :open { depth += 1 }
-    if event is :close { depth -= 1 }
+    depth += if event is :close { -1 } else { 1 }
   }
 }

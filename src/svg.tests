@@ -62,7 +62,7 @@ test "an element is SVG's by its namespace, and an attribute by having none" {
     `<s:svg xmlns:s="NS"><s:line x2="1"/></s:svg>`,
     `<svg xmlns:e="urn:e"><line xmlns="NS" e:x2="9mm" x2="&#49;" e:y2="1"/></svg>`,
   )
-  expect outcome(file.replace("NS", svg_namespace)) == dash_drawing
+  expect outcome(file.replace("NS", "http://www.w3.org/2000/svg")) == dash_drawing
 }
 
 test "what can't be traced is refused by name" {

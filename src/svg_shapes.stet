@@ -1,19 +1,19 @@
 // The outlines of SVG's shapes, each from the start and in the direction that SVG gives it.
 import math { pi, tau }
 import vectors { vec2 }
-import xml
 import ./curve { Curve }
 import ./outline { Outline, Segment }
 import ./svg_numbers { Flaw }
 import ./svg_path
 import ./transform { Vector }
+import ./xml_tags { Tag }
 
 // Each case has its element's name.
 pub type Shape = path | line | polyline | polygon | rect | circle | ellipse
 
 pub data BadAttribute { name: Text, flaw: Flaw }
 
-pub fn outlines(shape: Shape, tag: xml.Reader) -> List<Outline> fails BadAttribute {
+pub fn outlines(shape: Shape, tag: Tag) -> List<Outline> fails BadAttribute {
   only = match shape {
     :path => return read(tag, "d", svg_path.parse) else []
     :line => Outline.through([position(tag, "x1", "y1"), position(tag, "x2", "y2")], false)
@@ -27,7 +27,7 @@ pub fn outlines(shape: Shape, tag: xml.Reader) -> List<Outline> fails BadAttribu
   if only is some(outline) { [outline] } else { [] }
 }
 
-fn rectangle(tag: xml.Reader) -> Outline? fails BadAttribute {
+fn rectangle(tag: Tag) -> Outline? fails BadAttribute {
   (low, sides) = (position(tag, "x", "y"), sizes(tag, "width", "height"))
   (rx, ry) = (size(tag, "rx"), size(tag, "ry"))
   if has_zero(sides) { return none }
@@ -63,18 +63,18 @@ fn ellipse(center: Vector, radii: Vector) -> Outline? {
 
 fn has_zero(pair: Vector) -> Bool { pair.x == 0.0 or pair.y == 0.0 }
 
-fn position(tag: xml.Reader, x: Str, y: Str) -> Vector fails BadAttribute {
+fn position(tag: Tag, x: Str, y: Str) -> Vector fails BadAttribute {
   vec2(read(tag, x, svg_numbers.length) else 0.0, read(tag, y, svg_numbers.length) else 0.0)
 }
 
-fn sizes(tag: xml.Reader, x: Str, y: Str) -> Vector fails BadAttribute {
+fn sizes(tag: Tag, x: Str, y: Str) -> Vector fails BadAttribute {
   vec2(size(tag, x) else 0.0, size(tag, y) else 0.0)
 }
 
-fn size(tag: xml.Reader, name: Str) -> F64? fails BadAttribute { read(tag, name, svg_numbers.size) }
+fn size(tag: Tag, name: Str) -> F64? fails BadAttribute { read(tag, name, svg_numbers.size) }
 
 // Returns none if the tag doesn't have the attribute.
-fn read<T>(tag: xml.Reader, name: Str, parse: fn(Str) -> T fails Flaw) -> T? fails BadAttribute {
+fn read<T>(tag: Tag, name: Str, parse: fn(Str) -> T fails Flaw) -> T? fails BadAttribute {
   text = try tag.attribute(name)
   parse(text) catch flaw { fail BadAttribute { name, flaw } }
 }

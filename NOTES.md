@@ -100,4 +100,5 @@ jump. A *step* is the distance between two samples along a run.
   size from 0,0, or that's stretched one way by that much in all, even if it's then squeezed back.
   Half of an ellipse between absolute ends that aren't whole is refused from about a million times.
 - A picture is in UTF-8, in UTF-16 with a byte order mark, or in an encoding that it declares and
-  that extends ASCII. An element's prefix has to be declared.
+  that extends ASCII. An element's prefix has to be declared. What a DOCTYPE has in brackets is
+  passed over unchecked.

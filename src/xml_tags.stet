@@ -27,8 +27,7 @@ data OpenElement { name: Text, declared_prefixes: List<Text>, is_empty: Bool }
 type Stage = before_doctype | before_root | root_seen
 
 const blank = ascii_set(" \t\r\n")
-const quotes = ascii_set(`"'`)
-const doctype_marks = ascii_set(`"'<>[]`)
+const declaration_marks = ascii_set(`"'<]`)
 
 pub fn Reader.new(text: Str) -> Reader fails ParseError {
   var input = scan.new(text)
@@ -39,7 +38,11 @@ pub fn Reader.new(text: Str) -> Reader fails ParseError {
   input.skip_while(blank)
   if input.rest.strip_prefix("<?xml")?.get(0) is some(next) and blank.has(next) {
     _ = input.eat("<?xml")
-    _ = read_attributes(edit input)
+    names = read_attributes(edit input).keys().join(" ")
+    if names.trim_suffix(" standalone").trim_suffix(" encoding") != "version" {
+      fail input.error("this isn't a declaration of the version")
+    }
+
     input.expect_token("?>")
   }
 
@@ -215,6 +218,7 @@ fn skip_comment_or_instruction(edit input: Scanner) -> Bool fails ParseError {
     if not input.eat(">") { fail input.error("a comment can't hold --") }
   } else if input.eat("<?") {
     if read_name(edit input).lower_ascii() == "xml" { fail input.error("<?xml has to come first") }
+    if not input.rest.starts_with("?>") { expect_blank(edit input) }
     skip_past(edit input, "?>")
   } else {
     return false
@@ -223,25 +227,33 @@ fn skip_comment_or_instruction(edit input: Scanner) -> Bool fails ParseError {
   true
 }
 
-// Its declarations are between brackets, and a quote or a comment in them may hold anything.
 fn skip_doctype(edit input: Scanner) fails ParseError {
-  var is_in_brackets = false
-  loop {
-    _ = input.eat_until_one_of(doctype_marks)
-    if is_in_brackets and skip_comment_or_instruction(edit input) { continue }
-    if input.peek_byte() is some(next) and quotes.has(next) {
-      _ = read_quoted(edit input)
-      continue
-    }
+  expect_blank(edit input)
+  _ = read_name(edit input)
+  id_count = if input.eat_token("PUBLIC") { 2 } else if input.eat_token("SYSTEM") { 1 } else { 0 }
+  for _ in 0..id_count {
+    expect_blank(edit input)
+    _ = read_quoted(edit input)
+  }
 
-    match input.next() {
-      some('[') if not is_in_brackets => is_in_brackets = true
-      some('<' | '>') if is_in_brackets => {}
-      some(']') if is_in_brackets => return input.expect_token(">")
-      some('>') => return
-      else => fail input.error("the DOCTYPE isn't closed")
+  if input.eat_token("[") { skip_declarations(edit input) }
+  input.expect_token(">")
+}
+
+// They end at a bracket that isn't in a quote or a comment.
+fn skip_declarations(edit input: Scanner) fails ParseError {
+  loop {
+    _ = input.eat_until_one_of(declaration_marks)
+    if input.eat("]") { return }
+    if input.is_at_end() { fail input.error("it ends too soon") }
+    if not (skip_comment_or_instruction(edit input) or input.eat("<")) {
+      _ = read_quoted(edit input)
     }
   }
+}
+
+fn expect_blank(edit input: Scanner) fails ParseError {
+  if input.eat_while(blank).is_empty() { fail input.error("expected a space") }
 }
 
 fn skip_past(edit input: Scanner, end: Str) fails ParseError {

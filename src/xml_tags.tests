@@ -55,3 +55,14 @@ test "damage around the root is refused" {
   for text in before { expect tags("{text}<a/>") fails ParseError { .. } }
   for text in after { expect tags("<a/>{text}") fails ParseError { .. } }
 }
+
+test "damage in a declaration, an instruction or a DOCTYPE is refused" {
+  start = each(
+    "<?xml verson='1.0'?>",
+    "<?b/c?>",
+    "<!DOCTYPE>",
+    "<!DOCTYPE a b>",
+    "<!DOCTYPE a PUBLIC 'b'>",
+  )
+  expect tags(start + "<a/>") fails ParseError { .. }
+}

@@ -1,10 +1,11 @@
 # Notes
 
 ## Open questions
-- **Should a shape with `visibility: hidden` or no opacity be skipped?** Only `fill`, `stroke` and
-  `display` were named, so it's drawn, though a browser wouldn't show it.
-- **Should a DOCTYPE's own entities be read?** Some old editors write `xmlns="&ns_svg;"`. Only a
-  DOCTYPE line was asked for, so a picture that uses such an entity is refused as damaged.
+- **Is it all right that `--flip` turns `v` into `-1 - v` in a channel that has a sample of
+  -32768?** A drawing that fills the screen, such as `0,0 1,0 1,1 0,1 0,0`, has those, and 32768
+  doesn't fit in 16 bits. Clipping it would break rules 3 and 15, and the plain sound mustn't
+  change. So that whole channel is mirrored exactly, but one unit lower: 12000 becomes -12001, and 0
+  becomes -1. The other way to keep the rules is to refuse to flip such a sound.
 
 ## Rules that must always hold
 A *run* is all that the beam traces between one jump and the next, or the whole loop if there's no
@@ -32,6 +33,9 @@ jump. A *step* is the distance between two samples along a run.
     Given the picture itself, `sound` writes the same bytes.
 14. No picture crashes or hangs the command, however deeply it's nested, and no other file is read
     for it. A few thousand curves take seconds at most.
+15. A flipped sound draws the exact mirror image of the plain one, sample for sample, at the same
+    size. The rules above hold of it and the mirrored drawing.
+16. A channel that I don't flip is just as it was.
 
 ## Other rules
 - Strokes meet only where they share an end point. Strokes that cross are separate pieces.
@@ -55,6 +59,9 @@ jump. A *step* is the distance between two samples along a run.
   long a loop takes on standard error.
 - A sound is a whole number of loops, and at least as long as `--length`. One that would be over a
   WAV file's 4 GB is refused.
+- `sound --flip` turns the sign round in the left channel for `x`, the right for `y`, or `both`.
+  Only a channel that has a sample of -32768 also moves down by one. The route, the rate, the loops
+  and the report are the plain sound's. No other command takes the option.
 - The sound file is saved whole or not at all, and never over the drawing that it's made from. It
   isn't written to a terminal, and `--out` can name no device but /dev/null.
 - Ctrl-C, a request to terminate or a hangup ends `sound` at any time, quietly and by that signal,
@@ -93,6 +100,7 @@ jump. A *step* is the distance between two samples along a run.
   counts as positive. But `transform="none"` and a transform on the outer `svg` are accepted.
 - Only a shape is skipped for having no fill or stroke, so `text` or `use` with none is refused.
   Any value but `none` counts as paint. Whatever is inside a shape is skipped.
+- A shape that's hidden only by `visibility` or opacity is drawn.
 - Nothing in a skipped element is checked, except that it's XML. A group's bad transform is refused
   only if there's a shape in it that isn't skipped.
 - Numbers are too large if a point is beyond 1e300, or if their rounding might move an outline by
@@ -102,3 +110,4 @@ jump. A *step* is the distance between two samples along a run.
 - A picture is in UTF-8, in UTF-16 with a byte order mark, or in an encoding that it declares and
   that extends ASCII. An element's prefix has to be declared. What a DOCTYPE has in brackets is
   passed over unchecked.
+- A picture that uses its DOCTYPE's own entities is refused.

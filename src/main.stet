@@ -9,6 +9,7 @@ import unix
 import ./card
 import ./display
 import ./drawing { Drawing, Polyline }
+import ./mirror { Flip }
 import ./player
 import ./scope { Scope }
 import ./sound { Sound, Timing }
@@ -39,9 +40,12 @@ data SoundOptions {
   length: Length = 10s,     // how long it lasts, rounded up to whole loops
   rate: wav.Rate = 96_000,  // samples in a second
   refresh: Refresh = 50,    // loops in a second, or fewer if the drawing needs longer
+  flip: Flip?,              // mirror the picture: x is left to right, and y is top to bottom
 }
 
-SoundOptions is cli.Cli { message as "-m --message TEXT", out as "-o --out FILE" }
+SoundOptions is cli.Cli {
+  message as "-m --message TEXT", out as "-o --out FILE", flip as "--flip AXIS"
+}
 
 data ShowOptions {
   still: Bool,  // print one picture of the whole sound, as happens when there's no terminal
@@ -154,9 +158,11 @@ fn write_sound(file: cli.FileOrDash?, options: SoundOptions) fails Failure {
 
   picture = choose_drawing(file, options)
   timing = Timing { rate: options.rate, refresh: options.refresh, length: options.length }
-  rendered = sound.render(picture, timing) catch _ {
+  var rendered = sound.render(picture, timing) catch _ {
     fail :bad_input("the sound would be over 4 GB, which is more than a WAV file can hold")
   }
+
+  if options.flip is some(flip) { rendered.flip(flip) }
 
   stopped_by = save(rendered, options.out.path()) catch e { fail :write_failed(e.unquoted()) }
   if stopped_by is some(signal) { return Signals.exit_with_signal(signal) }

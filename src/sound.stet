@@ -2,6 +2,7 @@
 import ./beam
 import ./drawing { Drawing }
 import ./geometry { Point, Stroke, is_same_line }
+import ./mirror { Flip }
 import ./runs
 import ./tour
 import ./wav
@@ -85,6 +86,13 @@ spec fn Timing.fewest_loops(self, loop_size: Int) -> Int {
   claim result >= 1
 
   (@length.micros() * @rate).ceil_div(max(loop_size, 1) * 1_000_000)
+}
+
+// Mirrors the finished loop, since a mirrored drawing might be given another route.
+pub fn Sound.flip(edit self, flip: Flip) {
+  mirror.apply(flip, edit @one_loop)
+  @packed = []  // A huge loop's old bytes are freed before its new ones are made.
+  @packed = wav.pack(@one_loop)
 }
 
 pub fn Sound.size(self) -> Size { @one_loop.size * @loops }

@@ -90,6 +90,11 @@ spec fn Timing.fewest_loops(self, loop_size: Int) -> Int {
 
 // Mirrors the finished loop, since a mirrored drawing might be given another route.
 pub fn Sound.flip(edit self, flip: Flip) {
+  claim mirror.is_flipped(@one_loop, old @one_loop, flip)
+  claim @rate == old @rate and @loops == old @loops
+  claim @stroke_count == old @stroke_count and @jump_count == old @jump_count
+  claim never panics
+
   mirror.apply(flip, edit @one_loop)
   @packed = []  // A huge loop's old bytes are freed before its new ones are made.
   @packed = wav.pack(@one_loop)

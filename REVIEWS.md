@@ -65,3 +65,64 @@ Most of these are known or look deliberate, but each could hurt a user.
   resizing and piped input. The terminal was always restored.
 - **Not tried:** a disk's own device as `--out`. NOTES.md rules that out, but src/main.stet only
   looks for character devices.
+
+## 2027-01-06, at 6bcdd56
+A second look at the same code, in places that the review above didn't try. I found one bug in
+`show` and a rare one in reading SVG. Nothing panicked or hung, and no data was lost.
+
+### Bugs, worst first
+1. **`show` joins a few thousand separate dots into solid lines.**
+   - Input: a grid of 65 by 65 dots, 1,000 units apart.
+
+         python3 -c 'for i in range(4225): x, y = i % 65 * 1000 - 32000, i // 65 * 1000 - 32000; print(f"{x},{y} {x + 1},{y}")' > dots.txt
+         valentine sound dots.txt -o dots.wav
+         valentine show dots.wav --still --rows 100
+
+   - Right: separate dots, with at most faint marks between them. SPEC.md lets jumps leave *faint*
+     marks, and NOTES.md says that a jump looks like a stroke only up to 1/128 of the screen, which
+     is 512 units. These are about twice that. With `sound --refresh 5`, `show` does give the dots.
+   - Seen: a maze of unbroken lines, in which no dot can be told from a jump. In 24-bit color, every
+     lit character has the brightest shade. 25,543 Braille dots are lit, against 4,290 with
+     `--refresh 5`. In a pipe, 45 by 45 dots that are 1,400 apart are solid lines too, and so is a
+     heart that's stippled with 2,871 dots.
+2. **A `style` in a Shift_JIS picture is misread after some Japanese letters, with no warning.**
+   - Input: this, passed through `iconv -t Shift_JIS` to `trace -`.
+
+         <?xml version="1.0" encoding="Shift_JIS"?>
+         <svg><rect width="5" height="5" style="fill:url(#グラデーション);display:none"/><line x2="1" y2="1"/></svg>
+
+   - Right: the line alone, `-32000,32000 32000,-32000`, as in UTF-8 and EUC-JP. NOTES.md allows a
+     declared encoding that extends ASCII. If Shift_JIS doesn't count as one, it should be refused.
+   - Seen: exit 0, and the hidden square is drawn too. With
+     `style="fill:none;font-family:'表';stroke:red"`, a visible square is lost. Both break rule 11.
+     A picture with `<metadata><データ/></metadata>` is refused as damaged XML, which it isn't.
+
+Bug 2 of the review above has another input, in any encoding: `style="mask:url(#a[1);display:none"`
+is drawn, and so is the same with `{` for `[`.
+
+### For the owner to decide
+- **A curved edge that two shapes share gets twice the light,** as between regions of a map. In
+  `<path d="M0 0C40 30 -10 70 20 100"/><path d="M20 100C-10 70 40 30 0 0"/>`, the curve is one
+  thing listed in both directions, but it becomes two sets of strokes, and gets twice the samples
+  for its length. A shared straight edge is drawn once, and so is a curve that's repeated in the
+  same direction. README.md warns of strokes that partly overlap, but a user didn't draw any.
+- **Arrowheads and dashes are lost with no warning.** A line with `marker-end` or `stroke-dasharray`
+  comes out plain and solid. README.md's list of what's ignored names neither.
+- **Some shapes that a browser hides are drawn:** one with `fill:transparent` and no stroke, and one
+  whose `systemLanguage` or `requiredExtensions` doesn't hold.
+
+### What I tried
+- **Real pictures:** 654 SVG files, nearly all desktop icons, against a separate model. 653 were
+  within 8 units both ways, and one was rightly refused for its text. The same model agreed on 5,896
+  random paths with round numbers, repeated points, cusps and flattening transforms. Another 104
+  were refused as empty or all at one point.
+- **Odd pictures:** about 80 by hand, for Japanese encodings, CSS, number spellings and DOCTYPE
+  defaults. Hundreds of thousands of shapes, prefixes, transforms or declarations took under 1 s.
+- **`show`:** brightness in color and in a pipe, for fields of dots, and for long sounds.
+  Terminals from 0 by 0 to 2,400 by 1,200, `NO_COLOR`, and extreme `--speed` and `--fade`. The
+  longest sound, of 4 GB, showed in 29 s as the same picture as a short one.
+- **Cards and options:** `draw` piped into `sound` against `sound` alone, an empty message, and odd
+  spellings of `--length` and `--seed`.
+- **Saving:** names of 255 bytes, hard, dangling and looping links, file modes, a limit on file size,
+  and a save after one that was killed.
+- **Not tried:** a real disk as `--out`. A block device with no driver was refused, with exit 3.

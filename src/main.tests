@@ -480,3 +480,22 @@ test "--flip needs x, y or both, and only sound takes it" with scenarios {
     expect read_file_bytes("flag.wav") is none
   })
 }
+
+fn overwrite_refusal(out: Str) -> CommandResult {
+  refusal(1, "{out}: saving would overwrite a file that isn't a sound")
+}
+
+test "a sound replaces an old one, and not a piped drawing or a picture" with scenarios {
+  with_tool(() => {
+    expect run_command("sound - -o kite", input: kite) == overwrite_refusal("kite")
+    expect read_file("kite") == kite
+
+    write_file("rose.svg", heart_picture)
+    expect run_command("sound -o rose.svg").exit_code == 1
+    expect read_file("rose.svg") == heart_picture
+
+    write_file("old.wav", "RIFF1234WAVE, cut short")
+    stderr = "5 strokes and 1 jump, in 500 loops of 1,920 samples (20.0 ms)\n"
+    expect run_command("sound kite -o old.wav") == CommandResult { stderr }
+  })
+}

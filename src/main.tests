@@ -1,4 +1,5 @@
 // These tests run the real main on a simulated machine.
+import sim
 import tasks
 import extra/tui
 import server/scenarios {
@@ -497,5 +498,53 @@ test "a sound replaces an old one, and not a piped drawing or a picture" with sc
     write_file("old.wav", "RIFF1234WAVE, cut short")
     stderr = "5 strokes and 1 jump, in 500 loops of 1,920 samples (20.0 ms)\n"
     expect run_command("sound kite -o old.wav") == CommandResult { stderr }
+  })
+}
+
+type Place = Int where 0 <= it <= 16
+
+// Each file begins as a WAV does, but for one byte that's changed, and is cut off somewhere.
+test "a file is replaced only if it's empty or begins as a WAV does" (
+  changed: Place,
+  byte: u8,
+  size: Place,
+) with scenarios {
+  var before = copy "RIFF1234WAVE and more".bytes
+  before[changed] = byte
+  before.truncate(each(size, before.size))
+  is_sound = before.size >= 12 and before.starts_with("RIFF") and before[8..].starts_with("WAVE")
+  source = each("kite", "-", "--seed 1")
+  with_tool(() => {
+    write_file("out", before)
+    result = run_command("sound {source} -o out --length 1ms --rate 8000", input: kite)
+    if before.is_empty() or is_sound {
+      expect result.exit_code == 0 and wav.read(read_file_bytes("out") else []).rate == 8000
+    } else {
+      expect result == overwrite_refusal("out") and read_file_bytes("out") == before
+    }
+  })
+}
+
+test "a drawing that's put there while the sound is being written is kept" with scenarios {
+  operation = each(1..=40)
+  with_tool(() => {
+    (result, bytes_on_disk) = sim.pause_at_file_operation(
+      operation,
+      1m,
+      () => run_command("sound kite -o out --length 3s"),
+      _ => {
+        count = scenarios.main_host().edit_disk(disk => disk.files.values().sum(file => file.size))
+        write_file("out", kite)
+        count
+      },
+    )
+
+    if operation == 40 { expect bytes_on_disk is none }  // So no operation was left out.
+
+    // The sound has over a million bytes, and is written in large pieces. No program can notice
+    // a file that comes at the very end.
+    if bytes_on_disk is some(count) and count < 600_000 {
+      expect result == overwrite_refusal("out") and read_file("out") == kite
+    }
   })
 }

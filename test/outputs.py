@@ -36,6 +36,26 @@ def check_drawing_is_kept():
         assert result.returncode == (1 if name == "kite" else 0), f"{command}: {result.stderr}"
 
 
+def check_only_a_sound_is_replaced():
+    sounds = [b"", b"RIFF\0\0\0\0WAVE", b"RIFF1234WAVE, cut short"]
+    others = [KITE, b"<svg/>", b"\n", b"RIFF1234WAV", b"RIFF1234WEBPVP8 "]
+    sources = ["kite", "-", "--seed 1"]
+    targets = NAMES + ["/dev/stdout 1<> NAME"]
+    make_file("kite", KITE)
+    for before, source, target in itertools.product(sounds + others, sources, targets):
+        make_file("other", before)
+        names = sorted(os.listdir())
+        command = f"{SOUND} {source} -o {target.replace('NAME', 'other')}"
+        result = subprocess.run(command, shell=True, input=KITE, capture_output=True)
+        case = f"{command}, over {before}: {result.stderr}"
+        assert result.returncode == (0 if before in sounds else 1), case
+        assert sorted(os.listdir()) == names and os.path.islink("other.link"), case
+        if before in others:
+            assert b"overwrite" in result.stderr, case
+            for name in ["other", "other.hard"]:
+                assert pathlib.Path(name).read_bytes() == before, case
+
+
 def check_socket_is_used_both_ways():
     ours, theirs = socket.socketpair()
     ours.sendall(KITE)
@@ -74,5 +94,6 @@ def check_terminal_is_spared():
 
 
 check_drawing_is_kept()
+check_only_a_sound_is_replaced()
 check_socket_is_used_both_ways()
 check_terminal_is_spared()

@@ -36,6 +36,7 @@ jump. A *step* is the distance between two samples along a run.
 15. A flipped sound draws the exact mirror image of the plain one, sample for sample, at the same
     size. The rules above hold of it and the mirrored drawing.
 16. A channel that I don't flip is just as it was.
+17. Saving a sound by `--out` never destroys a file that holds anything but a sound.
 
 ## Other rules
 - Strokes meet only where they share an end point. Strokes that cross are separate pieces.
@@ -64,6 +65,10 @@ jump. A *step* is the distance between two samples along a run.
   and the report are the plain sound's. No other command takes the option.
 - The sound file is saved whole or not at all, and never over the drawing that it's made from. It
   isn't written to a terminal, and `--out` can name no device but /dev/null.
+- `--out` replaces a regular file, also through a link such as /dev/stdout, only if it's empty or
+  begins with `RIFF`, any four bytes and `WAVE`. Otherwise the exit code is 1, or 3 if the file
+  can't be read to find out. It's looked at before the sound is written and again after, so only a
+  file that's put there during the last flush goes unnoticed.
 - Ctrl-C, a request to terminate or a hangup ends `sound` at any time, quietly and by that signal,
   unless it was ignored at the start, as under nohup. During a save it first removes the unfinished
   file. If the disk is already flushing that, the command ends when the flush does. What has gone to

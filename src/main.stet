@@ -73,6 +73,9 @@ type Refresh = Int where it >= 1
 // Each case holds the message for the user.
 type Failure = bad_input(Text) | write_failed(Text)
 
+// The file that a save would replace holds something else.
+type NotASound {}
+
 fn main() -> u8 {
   command = cli.read<Command>("valentine") catch e { return cli.report(e) }
   run(command) catch failure {
@@ -164,7 +167,14 @@ fn write_sound(file: cli.FileOrDash?, options: SoundOptions) fails Failure {
 
   if options.flip is some(flip) { rendered.flip(flip) }
 
-  stopped_by = save(rendered, options.out.path()) catch e { fail :write_failed(e.unquoted()) }
+  stopped_by = save(rendered, options.out.path()) catch e {
+    fail match e {
+      NotASound(_) =>
+        :bad_input("{options.out.text()}: saving would overwrite a file that isn't a sound")
+      io.Error(reason) => :write_failed(reason.unquoted())
+    }
+  }
+
   if stopped_by is some(signal) { return Signals.exit_with_signal(signal) }
 
   io.print_error(summary(rendered))
@@ -175,7 +185,7 @@ fn write_sound(file: cli.FileOrDash?, options: SoundOptions) fails Failure {
 }
 
 // Returns the signal that came during the save, if any. The file is then whole, or as it was.
-fn save(rendered: Sound, out: Path?) -> unix.SignalKind? fails io.Error {
+fn save(rendered: Sound, out: Path?) -> unix.SignalKind? fails io.Error | NotASound {
   if out is some(path) and io.stat(path)?.kind is none | some(:file) {
     (_, received) = sockets.until_signal([:int, :term, :hup], cleanup_time, () => {
       save_until_canceled(rendered, path) catch io.Error { reason: :canceled, .. } {}
@@ -191,18 +201,32 @@ fn save(rendered: Sound, out: Path?) -> unix.SignalKind? fails io.Error {
 
 // A write doesn't notice a cancel, so this looks for one between pieces. A save that fails removes
 // its unfinished file.
-fn save_until_canceled(rendered: Sound, path: Path) fails io.Error {
+fn save_until_canceled(rendered: Sound, path: Path) fails io.Error | NotASound {
+  check_replaceable(path)
   var unchecked_bytes = 0
-  io.save_or_print(path, add => rendered.write(bytes => {
-    for piece in bytes.chunks(bytes_between_checks) {
-      add(piece)
-      unchecked_bytes += piece.size
-      if unchecked_bytes >= bytes_between_checks {
-        if not tasks.yield_now() { fail io.error(path, :canceled) }
-        unchecked_bytes = 0
+  io.save_or_print(path, add => {
+    rendered.write(bytes => {
+      for piece in bytes.chunks(bytes_between_checks) {
+        add(piece)
+        unchecked_bytes += piece.size
+        if unchecked_bytes >= bytes_between_checks {
+          if not tasks.yield_now() { fail io.error(path, :canceled) }
+          unchecked_bytes = 0
+        }
       }
-    }
-  }))
+    })
+
+    // A long save gives another program time to put a file there.
+    check_replaceable(path)
+  })
+}
+
+// A regular file may be replaced only if it's empty or begins as a WAV does.
+fn check_replaceable(path: Path) fails io.Error | NotASound {
+  if io.stat(path) is some(found) and found.kind is :file and found.size > 0 {
+    start = io.open(path).read_exact(0, wav.signature_size) else fail NotASound {}
+    if not wav.has_signature(start) { fail NotASound {} }
+  }
 }
 
 fn show(file: cli.FileOrDash, options: ShowOptions) fails Failure {

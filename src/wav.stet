@@ -88,12 +88,17 @@ pub table Unplayable | message: Str {
   bad_rate           | "the sample rate is impossible"
 }
 
+// This many bytes at the start of a file say whether it's a WAV.
+pub const signature_size = 12
+
+pub fn has_signature(file: [u8]) -> Bool { file.le32(0) == riff_tag and file.le32(8) == wave_tag }
+
 pub fn read(file: [u8]) -> Recording fails Unplayable {
   claim if is_ours(file) {
     succeeds and result.rate == file.load_le32(24) and result.packed == file[header_size..]
   }
 
-  if file.le32(0) != riff_tag or file.le32(8) != wave_tag { fail :not_wav }
+  if not has_signature(file) { fail :not_wav }
 
   var rate: Rate? = none, at = 12
   loop {

@@ -11,6 +11,8 @@ import time
 
 SIGNALS = [signal.SIGINT, signal.SIGTERM, signal.SIGHUP]
 PATIENCE = 10  # seconds
+OLD = b"RIFF1234WAVE"  # a sound for a save to replace
+PRINT_OLD = f"printf {OLD.decode()}"
 
 # If this script's caller ignores a signal, the program would too.
 for number in SIGNALS:
@@ -62,9 +64,9 @@ def contents(folder):
 # What may be in the folder before a save: the shell that puts it there, and the file that's saved.
 FOLDERS = [
     ("", {}, "a.wav"),
-    ("printf old > a.wav", {"a.wav": b"old"}, "a.wav"),
+    (f"{PRINT_OLD} > a.wav", {"a.wav": OLD}, "a.wav"),
     ("mkdir b; ln -s b/c a.wav", {"a.wav": "b/c"}, "b/c"),
-    ("mkdir b; printf old > b/c; ln -s b/c a.wav", {"a.wav": "b/c", "b/c": b"old"}, "b/c"),
+    (f"mkdir b; {PRINT_OLD} > b/c; ln -s b/c a.wav", {"a.wav": "b/c", "b/c": OLD}, "b/c"),
 ]
 
 # Each makes 40 MB: in many loops, or in one.
@@ -96,7 +98,7 @@ def check_impatient_signals():
     """The first signal stops a long save, and more of them don't cut its cleanup short."""
     timings = ["--length 2h", "--rate 150000000 --refresh 1 --length 1s"]
     for number, timing in itertools.product(SIGNALS, timings):
-        with sound(f"--seed 1 -o a.wav {timing}", "printf old > a.wav") as (process, folder):
+        with sound(f"--seed 1 -o a.wav {timing}", f"{PRINT_OLD} > a.wav") as (process, folder):
             wait_for_size(process, folder, 0)
             deadline = time.monotonic() + PATIENCE
             while process.poll() is None and time.monotonic() < deadline:
@@ -104,7 +106,7 @@ def check_impatient_signals():
                 time.sleep(0.01)
 
             assert process.returncode == -number, f"{number.name} ended with {process.returncode}"
-            assert os.listdir(folder) == ["a.wav"] and contents(folder) == {"a.wav": b"old"}
+            assert os.listdir(folder) == ["a.wav"] and contents(folder) == {"a.wav": OLD}
 
 
 def check_ignored_signal_stays_ignored():

@@ -548,3 +548,15 @@ test "a drawing that's put there while the sound is being written is kept" with 
     }
   })
 }
+
+test "dots that are 1,000 units apart are shown as dots" with scenarios {
+  dots = List.filled_by(65, i => dot(1000 * i - 32_000, 0))
+  blank = "│{" ".repeat(64)}│\n"
+  stdout = "╭{"─".repeat(64)}╮\n{blank.repeat(15)}"
+    + "│ ⡀⡀⡀⡀⡀⡀⡀⡀⡀⡀⣀⢀⢀⢀⢀⢀⢀⢀⢀⢀⢀⡀⡀⡀⡀⡀⡀⡀⡀⡀⡀⣀⢀⢀⢀⢀⢀⢀⢀⢀⢀⡀⡀⡀⡀⡀⡀⡀⡀⡀⡀⣀⢀⢀⢀⢀⢀⢀⢀⢀⢀⢀ │\n"
+    + "{blank.repeat(16)}╰{"─".repeat(64)}╯\n"
+  with_tool(() => {
+    expect_report(dots, "--refresh 2000 --length 1s", "in 1,477 loops of 65 samples")
+    expect run_command("show out.wav --still --rows 32") == CommandResult { stdout }
+  })
+}

@@ -1,5 +1,7 @@
+import random
 import ./drawing
-import ./helpers { wav_file }
+import ./geometry { Point }
+import ./helpers { point, wav_file }
 import ./sound
 import ./wav
 
@@ -7,7 +9,11 @@ import ./wav
 fn corner(rows: Rows) -> Scope {
   timing = sound.Timing { rate: 48_000, refresh: 50, length: 1ms }
   one_loop = sound.render(drawing.parse("0,1 0,0 1,0"), timing).one_loop
-  file = wav_file(one_loop + one_loop)
+  exposed(one_loop + one_loop, rows)
+}
+
+fn exposed(samples: [Point], rows: Rows) -> Scope {
+  file = wav_file(samples)
   recording = wav.read(file)
   var screen = Scope.new(side_for(rows), recording)
   screen.play(recording, 0, recording.size())
@@ -48,5 +54,50 @@ test "a picture fits its terminal" (columns: u8, lines: u8, palette: ColorSuppor
   expect shown.size <= height and 2 * shown.size - 2 <= width
   for line in shown {
     expect without_escapes(line).char_count() == 2 * shown.size - 2
+  }
+}
+
+// Returns a screen on which the beam has made the moves within each run, and no others.
+fn without_jumps(runs: [List<Point>], rows: Rows) -> Scope {
+  var screen = exposed([], rows)
+  for run in runs {
+    // The beam rests at both ends.
+    file = wav_file([run[0]] + run + [run[run.size - 1]])
+    screen.play(wav.read(file), 0, run.size + 2)
+  }
+
+  screen
+}
+
+type JumpLength = Int where 514 <= it <= 2500
+type RunSize = Int where 1 <= it <= 3
+type Spacing = Int where 1 <= it <= 512
+type TestRows = Int where 16 <= it <= 100
+
+test "no jump looks like a stroke, whatever else is in the sound" (
+  length: JumpLength,
+  run_size: RunSize,
+  spacing: Spacing,
+  rows: TestRows,
+  seed: Int,
+) {
+  var rng = random.new(seed), runs = List<List<Point>>(), x = 0, y = 0
+  for size in [1].list() + List.filled(7, Int(run_size)) + [1] {
+    runs.push(List.filled_by(size, i => point(x + i * spacing, y)))
+    (ahead, aside) = (length * (2 * rng.below(2) - 1), rng.below(2) * rng.between(-length, length))
+    (dx, dy) = if rng.below(2) == 0 { (ahead, aside) } else { (aside, ahead) }
+    (x, y) = (x + (size - 1) * spacing + dx, y + dy)
+  }
+
+  (screen, strokes) = (exposed(runs.flatten(), rows), without_jumps(runs, rows))
+  expect picture(screen, :plain, "") == picture(strokes, :plain, "")
+
+  // In color, all of a character's dots have one shade, and the brightest is for strokes alone.
+  for row in 0..rows {
+    for column in 0..2 * rows {
+      cell = cell_at(screen, column, row, 0.04)
+      brightest_dots = if Ink.of(cell, 0.0).shade == 7 { cell.pattern } else { 0 }
+      expect brightest_dots == cell_at(strokes, column, row, 0.04).pattern
+    }
   }
 }

@@ -156,3 +156,9 @@ test "no sound takes the beam off the screen" (samples: List<Point>, size: u8) {
     }
   }
 }
+
+test "a move is fully bright just if rounding could have made it from 512 units" {
+  (x, y, is_stroke) = each((513, 0, true), (363, 363, true), (514, 0, false), (363, 364, false))
+  screen = exposed([point(0, 0), point(x, y)], 800)
+  expect screen.dots.any(dot => 0.0 < dot < 1.0) != is_stroke
+}

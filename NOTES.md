@@ -37,6 +37,8 @@ jump. A *step* is the distance between two samples along a run.
     size. The rules above hold of it and the mirrored drawing.
 16. A channel that I don't flip is just as it was.
 17. Saving a sound by `--out` never destroys a file that holds anything but a sound.
+18. On the screen, a jump of over 1/128 of its width is fainter than a stroke, whatever else is in
+    the drawing.
 
 ## Other rules
 - Strokes meet only where they share an end point. Strokes that cross are separate pieces.
@@ -86,8 +88,9 @@ jump. A *step* is the distance between two samples along a run.
   terminal, or with standard input redirected and the sound not given as `-`, it prints only that
   picture. In a pipe it's 32 lines high inside its border.
 - On the screen, every stroke and dot is fully bright, fine curves are unbroken, and crossings are
-  no brighter. A jump is fainter the longer it is, but one of up to 1/128 of the screen looks like a
-  stroke. With fewer than 256 colors, faint marks aren't shown.
+  no brighter. In any program's sound, a move of up to 512 units looks like a stroke, and rounding
+  may add 1.42 to that. A longer one is a jump, which is under half as bright, and fainter the
+  longer it is. With fewer than 256 colors, a jump lights only its ends.
 - The exit code is 1 for input that's refused, 2 for a command line that can't be read, and 3 if
   the sound can't be saved or the terminal fails. It's 101 if a drawing or a still picture can't be
   printed, as on a full disk.

@@ -16,10 +16,12 @@ const rounding = 2.0
 
 // A move this short may be along a stroke, so it's never dimmed. The usual move can't tell us that,
 // since in fine detail most moves cut a corner, and are shorter than those along a straight line.
-const longest_stroke_move = F64(beam.widest_spacing) + rounding
+// Rounding adds at most a unit on each axis.
+const longest_stroke_move = F64(beam.widest_spacing) + F64(2).sqrt()
 
-// However fast the beam usually is, a move longer than this is dimmed.
-const longest_bright_move = 1024.0
+// In a field of dots, the usual move is itself a jump. This keeps every jump under half as bright
+// as a stroke, so that the display leaves it out wherever it can't give it a fainter color.
+const longest_bright_move = F64(beam.widest_spacing) / 2.0
 
 pub type Scope {
   pub readonly side: Side,
@@ -63,7 +65,7 @@ fn Scope.sweep(edit self, from: Point, to: Point) {
   (x0, y0) = @position(from)
   (x1, y1) = @position(to)
   length = F64(from.squared_distance(to)).sqrt()
-  level = F32(if length <= longest_stroke_move { 1.0 } else { min(@bright_move / length, 1.0) })
+  level = F32(if length <= longest_stroke_move { 1.0 } else { @bright_move / length })
 
   // A stroke may have just one sample, between two jumps. A fully bright line covers its own ends,
   // and marking them too would make it ragged.

@@ -346,3 +346,9 @@ test "an arc whose angle is too small to square is refused" {
   arc = each("1e9 1e300 0 0 1 1e-160 0", "1e9 -1.7e308 -1 0 1 1e-160 5e-324")
   expect trace("<svg><path d='M0 0a{arc}'/></svg>") fails :untraceable(:imprecise)
 }
+
+test "an arc that ends where it starts leaves no dot, and isn't refused" {
+  expect traced(`<path d="M.1 .1m.2 .2A5 5 0 0 1 .3 .3M5 5L9 9"/>`) == "-32000,32000 32000,-32000\n"
+  expect traced(`<path d="M.1 .1l.2 .2A5 5 0 1 1 .3 .3L9 9"/>`)
+    == "-32000,32000 -30562,30562 32000,-32000\n"
+}

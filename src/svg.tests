@@ -352,3 +352,38 @@ test "an arc that ends where it starts leaves no dot, and isn't refused" {
   expect traced(`<path d="M.1 .1l.2 .2A5 5 0 1 1 .3 .3L9 9"/>`)
     == "-32000,32000 -30562,30562 32000,-32000\n"
 }
+
+// Returns a path of random commands, and exactly where it ends, in thousandths.
+fn wander(seed: Int) -> (Text, Int, Int) {
+  var rng = random.new(seed), path = "M0 0", x = 0, y = 0, start = (0, 0)
+  for _ in 0..rng.below(7) {
+    (a, b) = (rng.between(-9999, 9999), rng.between(-999, 999) * 10)
+    (across, down) = ("{F64(a) / 1000.0}", "{b}e-3")
+    (command, to_x, to_y) = match rng.below(10) {
+      0 => ("M{across} {down}", a, b)
+      1 => ("m{across} {down}", x + a, y + b)
+      2 => ("H{across}", a, y)
+      3 => ("h{across}", x + a, y)
+      4 => ("V{down}", x, b)
+      5 => ("v{down}", x, y + b)
+      6 => ("L{across} {down}", a, b)
+      7 => ("q1 2 {across} {down}", x + a, y + b)
+      8 => ("a9 9 0 0 1 {across} {down}", x + a, y + b)
+      else => ("z", start.0, start.1)
+    }
+
+    path.add(command)
+    (x, y) = (to_x, to_y)
+    if command[0] is 'M' | 'm' { start = (x, y) }
+  }
+
+  (path, x, y)
+}
+
+test "an arc whose ends are equal as written draws nothing, however they're reached" (seed: Int) {
+  (path, x, y) = wander(seed)
+  arc = "A{each("5 5 0 0 1", "5 3 20 1 0", "0 5 0 1 1")} {x}e-3 {F64(y) / 1000.0}"
+  rest = each("M5 5L9 9", "l9 9")
+  expect trace("<svg><path d='{path}{arc}{rest}'/></svg>")
+    == trace("<svg><path d='{path}{rest}'/></svg>")
+}

@@ -104,6 +104,8 @@ jump. A *step* is the distance between two samples along a run.
   polygon of one point and a shape under `scale(0)` are dots.
 - A move alone draws nothing. Nor does a polyline of one point, a second `z`, an arc that ends where
   it starts, or a rectangle, circle or ellipse with a size that's zero or missing.
+- An arc's ends are compared by the decimals as written, so `.1` and a step of `.2` is `.3`. A
+  number or a difference that's too small for any float, such as 1e-999, is 0.
 - Where versions of SVG differ, 1.1 decides, so `rx="auto"` is refused. An arc's negative radius
   counts as positive. But `transform="none"` and a transform on the outer `svg` are accepted.
 - Only a shape is skipped for having no fill or stroke, so `text` or `use` with none is refused.

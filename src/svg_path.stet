@@ -2,6 +2,7 @@
 import scan { Scanner }
 import vectors { vec2 }
 import ./curve { Curve }
+import ./exact { Exact }
 import ./outline { Outline, Segment }
 import ./rounding
 import ./svg_arc { Arc }
@@ -30,22 +31,34 @@ type Pen {
   drift: F64 = 0.0,  // how much rounding has built up since the last absolute move
 }
 
+// Where the pen is by the decimals as written, since floats can't tell if an arc's ends are equal.
+data ExactPen {
+  x: Exact = Exact.zero(),
+  y: Exact = Exact.zero(),
+  start: (Exact, Exact) = (Exact.zero(), Exact.zero()),
+}
+
 // The last command's last control point, mirrored in its end, and as an offset from there. A smooth
 // curve of the same kind begins with it.
 type Control = cubic(Vector) | quadratic(Vector)
 
 pub fn parse(text: Str) -> List<Outline> fails Flaw {
-  var input = scan.new(text), pen = Pen {}
+  var input = scan.new(text), pen = Pen {}, exact_pen = ExactPen {}
   if input.skip_to_token() is not (none | some('m' | 'M')) { fail :malformed }
 
+  // Exact sums are slow, and only an arc with an absolute end needs them.
+  needs_exact = text.has('A')
   while input.skip_to_token() is some(letter) {
     var command =
       Command.all.first_where(it => it.letter == letter.lower_ascii()) else fail :malformed
+    is_relative = letter is 'a'..='z'
     _ = input.next()
 
     // A command repeats while there are numbers, and a move then becomes a line.
     loop {
-      pen.follow(command, read_numbers(edit input, command), letter is 'a'..='z')
+      (numbers, spellings) = read_numbers(edit input, command)
+      chord = if needs_exact { exact_pen.follow(command, spellings, is_relative) } else { none }
+      pen.follow(command, numbers, is_relative, chord)
       if command is :close or not has_more_numbers(edit input) { break }
       if command is :move { command = :line }
     }
@@ -55,11 +68,18 @@ pub fn parse(text: Str) -> List<Outline> fails Flaw {
   pen.finished
 }
 
-fn read_numbers(edit input: Scanner, command: Command) -> List<F64> fails Flaw {
-  List.filled_by(command.number_count, i => {
+// Returns the command's numbers, and how the last two are spelled.
+fn read_numbers(edit input: Scanner, command: Command) -> (List<F64>, (Str, Str)) fails Flaw {
+  var numbers = List.filled(command.number_count, 0.0), spellings: (Str, Str) = ("", "")
+  for i, edit number in numbers {
     if i > 0 { _ = input.eat_token(",") }
-    if command is :arc and i is 3 | 4 { flag(edit input) } else { svg_numbers.number(edit input) }
-  })
+    start = input.offset()
+    is_flag = command is :arc and i is 3 | 4
+    number = if is_flag { flag(edit input) } else { svg_numbers.number(edit input) }
+    spellings = (spellings.1, input.text_since(start))
+  }
+
+  (numbers, spellings)
 }
 
 // A flag is one digit, so the next number can follow it at once.
@@ -71,7 +91,29 @@ fn has_more_numbers(edit input: Scanner) -> Bool {
   input.eat_token(",") or (input.skip_to_token() is some(next) and not next.is_letter())
 }
 
-fn Pen.follow(edit self, command: Command, numbers: [F64], is_relative: Bool) {
+// For an arc with an absolute end, returns its chord, which is that end's offset from its start.
+fn ExactPen.follow(edit self, command: Command, spellings: (Str, Str), is_relative: Bool) -> Vector?
+    fails Flaw {
+  (next_to_last, last) = spellings
+  (x, y) = match command {
+    :close => @start
+    :horizontal => (moved(@x, last, is_relative), @y)
+    :vertical => (@x, moved(@y, last, is_relative))
+    else => (moved(@x, next_to_last, is_relative), moved(@y, last, is_relative))
+  }
+
+  (from_x, from_y) = (replace(edit @x, x), replace(edit @y, y))
+  if command is :move { @start = (@x, @y) }
+  if command is not :arc or is_relative { return none }
+  vec2(@x.minus(from_x).to_float(), @y.minus(from_y).to_float())
+}
+
+fn moved(from: Exact, spelling: Str, is_relative: Bool) -> Exact fails Flaw {
+  number = Exact.parse(spelling.trim_start()) else fail :too_large
+  if is_relative { from.plus(number) } else { number }
+}
+
+fn Pen.follow(edit self, command: Command, numbers: [F64], is_relative: Bool, chord: Vector?) {
   from = @position()
   origin = if is_relative { from } else { zero }
 
@@ -108,6 +150,7 @@ fn Pen.follow(edit self, command: Command, numbers: [F64], is_relative: Bool) {
       @drift += rounding.error(first.max_abs_component() + shift.max_abs_component())
       @add_quadratic(to, first, end)
     }
+    :arc if chord == zero => {}
     :arc => {
       arc = Arc {
         radii: pair(numbers, 0).abs(),

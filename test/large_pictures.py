@@ -26,6 +26,13 @@ def check_thousands_of_curves():
     assert run(curves, "sound", "-", "-o", "/dev/null", "--length", "60s").returncode == 0
 
 
+def check_long_numbers_before_many_arcs():
+    """Each arc starts from a sum that has all of those numbers in it."""
+    moves = f"m{'0' * DEPTH}.{'3' * DEPTH} 1e-300m1e-{'9' * DEPTH} 0"
+    path = f'<path d="{moves}{"m.1 .1A1 1 0 0 1 9 9z" * 5000}"/>'
+    assert len(run(path, "trace", "-").stdout.splitlines()) == 5000
+
+
 def check_deep_nesting():
     for contents in [
         '<g transform="translate(1)">' * DEPTH + DASH + "</g>" * DEPTH,
@@ -42,4 +49,5 @@ def check_deep_nesting():
 
 random.seed(14)
 check_thousands_of_curves()
+check_long_numbers_before_many_arcs()
 check_deep_nesting()

@@ -560,3 +560,11 @@ test "dots that are 1,000 units apart are shown as dots" with scenarios {
     expect run_command("show out.wav --still --rows 32") == CommandResult { stdout }
   })
 }
+
+test "a circle that's drawn as one arc becomes a sound" with scenarios {
+  ring = `<svg><path d="M90 50A40 40 0 1 1 90 49.99999999999999"/></svg>`
+  with_tool(() => {
+    result = run_command("sound - --refresh 1000 --length 1s -o ring.wav", input: ring)
+    expect result.exit_code == 0 and result.stderr.contains("0 jumps, in 245 loops of 393 samples")
+  })
+}

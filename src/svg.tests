@@ -387,3 +387,7 @@ test "an arc whose ends are equal as written draws nothing, however they're reac
   expect trace("<svg><path d='{path}{arc}{rest}'/></svg>")
     == trace("<svg><path d='{path}{rest}'/></svg>")
 }
+
+test "a circle that's drawn as one arc fills the drawing" {
+  expect_full_circle(`<path d="M90 50A40 40 0 1 1 90 49.99999999999999"/>`)
+}

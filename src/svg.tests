@@ -1,3 +1,4 @@
+import big
 import random
 import ./geometry { Bounds }
 import ./helpers { point }
@@ -390,4 +391,25 @@ test "an arc whose ends are equal as written draws nothing, however they're reac
 
 test "a circle that's drawn as one arc fills the drawing" {
   expect_full_circle(`<path d="M90 50A40 40 0 1 1 90 49.99999999999999"/>`)
+}
+
+type GapPlaces = Int where 4 <= it <= 30
+
+// A relative end gives the gap directly, so no rounding of the ends can turn the ellipse about.
+test "an arc whose ends match on one axis is traced as it is with a relative end" (
+  seed: Int,
+  places: GapPlaces,
+  is_ahead: Bool,
+) {
+  (path, x, y) = wander(seed)
+  step = if is_ahead { 1 } else { -1 }
+  (dx, dy) = each((step, 0), (0, step))
+  scale = big.Integer.from_int(10).pow(places - 3)
+  end = "{scale.mul_int(x).add_int(dx)}e-{places} {scale.mul_int(y).add_int(dy)}e-{places}"
+  gap = "{dx}e-{places} {dy}e-{places}"
+  ellipse = each("40 40 0 1 1", ".7 .7 0 1 0", "50 3 20 1 0")
+  absolute = trace("<svg><path d='{path}A{ellipse} {end}'/></svg>").flatten()
+  relative = trace("<svg><path d='{path}a{ellipse} {gap}'/></svg>").flatten()
+  expect absolute.size == relative.size
+  for i, place in absolute { expect place.squared_distance(relative[i]) <= 2 }
 }

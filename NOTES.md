@@ -106,6 +106,9 @@ jump. A *step* is the distance between two samples along a run.
   it starts, or a rectangle, circle or ellipse with a size that's zero or missing.
 - An arc's ends are compared by the decimals as written, so `.1` and a step of `.2` is `.3`. A
   number or a difference that's too small for any float, such as 1e-999, is 0.
+- A large arc whose ends match on just one axis is nearly a whole ellipse, however close they are
+  on the other, down to about 1e-300. If they differ on both by so little that rounding could place
+  the ellipse, it's refused, or draws nothing if they round to the same point.
 - Where versions of SVG differ, 1.1 decides, so `rx="auto"` is refused. An arc's negative radius
   counts as positive. But `transform="none"` and a transform on the outer `svg` are accepted.
 - Only a shape is skipped for having no fill or stroke, so `text` or `use` with none is refused.

@@ -391,6 +391,9 @@ test "an arc whose ends are equal as written draws nothing, however they're reac
 
 test "a circle that's drawn as one arc fills the drawing" {
   expect_full_circle(`<path d="M90 50A40 40 0 1 1 90 49.99999999999999"/>`)
+
+  // This end is read as a whole number.
+  expect_full_circle(`<path d="M50 90A40 40 0 1 0 49.99999999999999999999 90"/>`)
 }
 
 type GapPlaces = Int where 4 <= it <= 30

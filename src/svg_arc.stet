@@ -52,3 +52,13 @@ pub fn Arc.error_for(self, end: Vector, end_error: F64) -> F64 {
   least = min(min(@radii.x, @radii.y), end.max_abs_component()) / @radii.max_abs_component()
   error + (rounding.error(@tilt) + rounding.error(least) / least) * curve.reach()
 }
+
+// Whether it's nearly a whole ellipse, with ends that match on one axis, and so close on the other
+// that `end_error` could swing it about. A millionth of its size is well under a unit of a drawing.
+pub fn Arc.needs_exact_end(self, end: Vector, end_error: F64) -> Bool {
+  is_nearly_whole = @is_large and end.max_abs_component() < min(@radii.x, @radii.y)
+  @has_radii()
+    and is_nearly_whole
+    and (end.x == 0.0 or end.y == 0.0)
+    and not (@error_for(end, end_error) <= 1e-6 * @radii.max_abs_component())
+}

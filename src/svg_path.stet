@@ -160,7 +160,12 @@ fn Pen.follow(edit self, command: Command, numbers: [F64], is_relative: Bool, ch
       }
 
       misread = @drift + rounding.reading_error(from) + rounding.reading_error(to)
-      @add_arc(to, arc, end, if is_relative { 0.0 } else { misread })
+      if chord is some(exact)
+          and arc.needs_exact_end(exact, max(misread, (exact - end).max_abs_component())) {
+        @add_arc(to, arc, exact, 0.0)
+      } else {
+        @add_arc(to, arc, end, if is_relative { 0.0 } else { misread })
+      }
     }
   }
 }

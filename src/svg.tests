@@ -1,4 +1,5 @@
 import big
+import codec
 import random
 import ./geometry { Bounds }
 import ./helpers { point }
@@ -415,4 +416,20 @@ test "an arc whose ends match on one axis is traced as it is with a relative end
   relative = trace("<svg><path d='{path}a{ellipse} {gap}'/></svg>").flatten()
   expect absolute.size == relative.size
   for i, place in absolute { expect place.squared_distance(relative[i]) <= 2 }
+}
+
+test "a picture in Shift_JIS, Big5 or GBK is traced as its UTF-8 copy is" {
+  stroked = `<rect width="5" height="5" style="fill:none;font-family:'WORD';stroke:red"/>`
+  hidden = `<rect width="5" height="5" style="fill:url(#WORD);display:none"/>`
+  (encoding, contents, word, hex) = each(
+    ("Shift_JIS", stroked, "表", "955c"),
+    ("Shift_JIS", hidden, "グラデーション", "834f83898366815b835683878393"),
+    ("Shift_JIS", "<metadata><WORD/></metadata>", "データ", "8366815b835e"),
+    ("Big5", stroked, "功", "a55c"),
+    ("GBK", stroked, "乗", "815c"),
+  )
+  picture = "<?xml version='1.0' encoding='{encoding}'?><svg>{contents}{dash}</svg>"
+  encoded = codec.from_hex(hex) else panic("it's hex")
+  expect outcome(picture.bytes.replace("WORD", encoded))
+    == traced(contents.replace("WORD", word) + dash)
 }

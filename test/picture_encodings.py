@@ -1,0 +1,53 @@
+#!/usr/bin/env python3
+"""Gives $PROGRAM a picture in each encoding that Python has, with all the letters that it can hold.
+
+It has to be traced as its UTF-8 copy is, or else refused with the advice to save it as UTF-8.
+"""
+import encodings.aliases
+import os
+import subprocess
+
+PROGRAM = os.environ["PROGRAM"]
+ACCEPTED = """
+    UTF-8 UTF-16 US-ASCII ISO-8859-1 ISO-8859-15 latin1 windows-1251 windows-1252 IBM437 KOI8-R
+    macintosh TIS-620 EUC-JP EUC-KR Shift_JIS sjis cp932 Big5 Big5-HKSCS GB2312 GBK GB18030 cp949
+""".split()
+LETTERS = "".join(map(chr, [*range(0xA0, 0xD800), *range(0xE000, 0xFEFF), *range(0xFF00, 0xFFFD)]))
+
+# Each letter is in a quote, a URL, a comment, a name and a CDATA section.
+SHAPES = """
+<line x2="{0}" y2="9" style="fill:none;font-family:'{1}';stroke:red"/>
+<line x2="-9" style="fill:url(#{1});/*{1}*/display:none"/>
+<metadata><a{1} a{1}="{1}"><![CDATA[{1}]]></a{1}></metadata>"""
+
+
+def run(picture, *arguments):
+    return subprocess.run([PROGRAM, *arguments], input=picture, capture_output=True, timeout=60)
+
+
+def survives(text, encoding):
+    try:
+        return text.encode(encoding).decode(encoding) == text
+    except (LookupError, UnicodeError):
+        return False
+
+
+def check(encoding, letters):
+    picture = f"<svg>{''.join(SHAPES.format(*pair) for pair in enumerate(letters))}</svg>"
+    encoded = f'<?xml version="1.0" encoding="{encoding}"?>{picture}'.encode(encoding)
+    traced = run(encoded, "trace", "-")
+    if traced.returncode == 0 or encoding in ACCEPTED:
+        expected = run(picture.encode(), "trace", "-").stdout
+        assert len(expected.splitlines()) == len(letters), encoding
+        assert traced.stdout == expected, f"{encoding} is misread: {traced.stderr}"
+    else:
+        for refused in [traced, run(encoded, "sound", "-", "-o", "-")]:
+            assert (refused.returncode, refused.stdout) == (1, b""), encoding
+            assert b"save it as UTF-8" in refused.stderr, f"{encoding}: {refused.stderr}"
+
+
+for encoding in ACCEPTED + sorted(set(encodings.aliases.aliases.values())):
+    if survives(SHAPES, encoding):
+        letters = [letter for letter in f"x{LETTERS}\U00020087" if survives(letter, encoding)]
+        for some in [letters, letters[:1], letters[-1:]]:
+            check(encoding, some)

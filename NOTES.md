@@ -39,6 +39,7 @@ jump. A *step* is the distance between two samples along a run.
 17. Saving a sound by `--out` never destroys a file that holds anything but a sound.
 18. On the screen, a jump of over 1/128 of its width is fainter than a stroke, whatever else is in
     the drawing.
+19. A picture traces the same in every encoding that's accepted.
 
 ## Other rules
 - Strokes meet only where they share an end point. Strokes that cross are separate pieces.
@@ -120,7 +121,9 @@ jump. A *step* is the distance between two samples along a run.
   more than a unit of the drawing. That happens to a picture that's about ten billion times its own
   size from 0,0, or that's stretched one way by that much in all, even if it's then squeezed back.
   Half of an ellipse between absolute ends that aren't whole is refused from about a million times.
-- A picture is in UTF-8, in UTF-16 with a byte order mark, or in an encoding that it declares and
-  that extends ASCII. An element's prefix has to be declared. What a DOCTYPE has in brackets is
-  passed over unchecked.
+- A byte order mark decides a picture's encoding, and otherwise its declaration does. Bytes that
+  don't fit that are read as UTF-8 if they can be. In Shift_JIS, 0x5C by itself is a backslash.
+- An encoding that README.md doesn't list may still be read, if the picture is all in ASCII, with no
+  control code and none of `+~[\]{|}`, which some encodings use for other things.
+- An element's prefix has to be declared. What a DOCTYPE has in brackets is passed over unchecked.
 - A picture that uses its DOCTYPE's own entities is refused.

@@ -8,11 +8,12 @@ import ./svg_style { Paint }
 import ./svg_transform
 import ./tracing { Untraceable }
 import ./transform { Transform }
-import ./xml_encoding
+import ./xml_encoding { Undecodable }
 import ./xml_tags { Namespace, Reader, Tag }
 
 pub type Refusal =
   | damaged(reason: Text)
+  | undecodable(Undecodable)
   | not_svg
   | unsupported(Element)
   | bad_shape(Element, BadAttribute)
@@ -25,6 +26,7 @@ pub Refusal is Shown {
   fn text(self) -> Text {
     match self {
       :damaged(reason) => "the XML is damaged: {reason}"
+      :undecodable(reason) => "{reason.message}, so save it as UTF-8"
       :not_svg => "it isn't an SVG picture"
       :unsupported(element) => "{element.label()} can't be traced, so convert it to paths"
       :bad_shape(element, bad) => "{element.label()}: \"{bad.name}\" {bad.flaw.message}"
@@ -57,7 +59,7 @@ pub fn trace(file: [u8]) -> List<Polyline> fails Refusal {
 
   claim if succeeds { Drawing.of(result) is not none }
 
-  text = xml_encoding.decode(file) else fail :damaged("its bytes don't fit its encoding")
+  text = xml_encoding.decode(file) catch e { fail :undecodable(e) }
   outlines = drawn_outlines(text) catch ParseError(e) { fail Refusal.damaged("{e}") }
   paths = tracing.to_paths(outlines) catch e { fail :untraceable(e) }
   proof drawing.one_stroke_is_enough(paths)

@@ -268,7 +268,7 @@ test "a picture needn't be in UTF-8" {
   utf_16 = concat([[0xff, 0xfe], "<svg>{dash}</svg>".bytes.flat_map(byte => [byte, 0])])
   file = each(latin_1, utf_16)
   expect is_picture(file) and outcome(file) == dash_drawing
-  expect trace(concat([`<svg id="`, [0xe9], `"/>`])) fails :damaged(_)
+  expect trace(concat([`<svg id="`, [0xe9], `"/>`])) fails :undecodable(:misfit)
 }
 
 test "a picture that rounding would spoil is refused" {

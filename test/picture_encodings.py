@@ -1,5 +1,5 @@
 #!/usr/bin/env python3
-"""Gives $PROGRAM a picture in each encoding that Python has, with all the letters that it can hold.
+"""Gives $PROGRAM a picture in each encoding that Python has, with letters of every byte.
 
 It has to be traced as its UTF-8 copy is, or else refused with the advice to save it as UTF-8.
 """
@@ -46,8 +46,15 @@ def check(encoding, letters):
             assert b"save it as UTF-8" in refused.stderr, f"{encoding}: {refused.stderr}"
 
 
+def varied_letters(encoding):
+    """Returns a letter for each byte that can be at each place in a letter."""
+    letters = filter(lambda letter: survives(letter, encoding), f"x{LETTERS}\U00020087")
+    by_byte = {place: letter for letter in letters for place in enumerate(letter.encode(encoding))}
+    return sorted({"x", *by_byte.values()})
+
+
 for encoding in ACCEPTED + sorted(set(encodings.aliases.aliases.values())):
     if survives(SHAPES, encoding):
-        letters = [letter for letter in f"x{LETTERS}\U00020087" if survives(letter, encoding)]
+        letters = varied_letters(encoding)
         for some in [letters, letters[:1], letters[-1:]]:
             check(encoding, some)

@@ -568,3 +568,15 @@ test "a circle that's drawn as one arc becomes a sound" with scenarios {
     expect result.exit_code == 0 and result.stderr.contains("0 jumps, in 245 loops of 393 samples")
   })
 }
+
+fn expect_flip_refused(options: Str) {
+  with_tool(() => {
+    result = run_command("sound - -o kite.wav {options}", input: kite)
+    expect result.exit_code == 2 and result.stdout == "" and result.stderr.contains("--flip")
+    expect read_file_bytes("kite.wav") is none
+  })
+}
+
+test "a second --flip doesn't hide the first" with scenarios {
+  expect_flip_refused(each("--flip z --flip y", "--flip x --flip y"))
+}

@@ -580,3 +580,14 @@ fn expect_flip_refused(options: Str) {
 test "a second --flip doesn't hide the first" with scenarios {
   expect_flip_refused(each("--flip z --flip y", "--flip x --flip y"))
 }
+
+test "--flip can't be repeated in any way" (first: Flip, second: Flip, third: Flip?)
+    with scenarios {
+  (joint, between) = (each(" ", "="), each(" ", " --length 1ms "))
+  flips = [some(first), some(second), third].filter_map(flip => flip)
+  expect_flip_refused(flips.map(flip => "--flip{joint}{flip.name}").join(between))
+}
+
+test "any other option that's repeated has its last value" with scenarios {
+  with_tool(() => expect_report([heart(100)], "--length 9s --flip x --length 20ms", "in 1 loop of"))
+}

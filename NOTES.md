@@ -66,6 +66,7 @@ jump. A *step* is the distance between two samples along a run.
 - `sound --flip` turns the sign round in the left channel for `x`, the right for `y`, or `both`.
   Only a channel that has a sample of -32768 also moves down by one. The route, the rate, the loops
   and the report are the plain sound's. No other command takes the option.
+- A repeated `--flip` exits with 2, even with the same value. Any other option has its last value.
 - The sound file is saved whole or not at all, and never over the drawing that it's made from. It
   isn't written to a terminal, and `--out` can name no device but /dev/null.
 - `--out` replaces a regular file, also through a link such as /dev/stdout, only if it's empty or

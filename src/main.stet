@@ -77,7 +77,7 @@ type Failure = bad_input(Text) | write_failed(Text)
 type NotASound {}
 
 fn main() -> u8 {
-  command = cli.read<Command>("valentine") catch e { return cli.report(e) }
+  command = read_command() catch e { return cli.report(e) }
   run(command) catch failure {
     return match failure {
       :bad_input(message) => report(1, message)
@@ -86,6 +86,22 @@ fn main() -> u8 {
   }
 
   0
+}
+
+// cli can refuse every repeated option or none, and its help would say that a List can be repeated.
+fn read_command() -> Command fails cli.Error {
+  command = cli.read<Command>("valentine")
+  var flips = 0
+  for argument in Env.args() {
+    if argument == "--" { break }
+    if argument == "--flip" or argument.starts_with("--flip=") { flips += 1 }
+  }
+
+  if flips > 1 {
+    fail cli.invalid("valentine", "--flip can be given only once, as x, y or both")
+  }
+
+  command
 }
 
 fn report(exit_code: u8, message: Str) -> u8 {

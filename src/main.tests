@@ -591,3 +591,11 @@ test "--flip can't be repeated in any way" (first: Flip, second: Flip, third: Fl
 test "any other option that's repeated has its last value" with scenarios {
   with_tool(() => expect_report([heart(100)], "--length 9s --flip x --length 20ms", "in 1 loop of"))
 }
+
+test "a message or a file's name isn't taken for a second --flip" with scenarios {
+  words = each("--seed 1 --message=--flip", "-- --flip")
+  with_tool(() => {
+    write_file("--flip", kite)
+    expect run_command("sound -o a.wav --length 1ms --flip x {words}").exit_code == 0
+  })
+}

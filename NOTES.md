@@ -1,11 +1,9 @@
 # Notes
 
 ## Open questions
-- **Is it all right that `--flip` turns `v` into `-1 - v` in a channel that has a sample of
-  -32768?** A drawing that fills the screen, such as `0,0 1,0 1,1 0,1 0,0`, has those, and 32768
-  doesn't fit in 16 bits. Clipping it would break rules 3 and 15, and the plain sound mustn't
-  change. So that whole channel is mirrored exactly, but one unit lower: 12000 becomes -12001, and 0
-  becomes -1. The other way to keep the rules is to refuse to flip such a sound.
+- **Should rule 17 cover `-o -` too?** It's taken to cover only a file that `--out` names. So
+  `-o - >> log` still adds to a file, and `-o - 1<> notes` writes over one, unless it's the drawing.
+  The command doesn't know which way the shell opened it, so it would have to refuse both.
 
 ## Rules that must always hold
 A *run* is all that the beam traces between one jump and the next, or the whole loop if there's no
@@ -21,8 +19,9 @@ jump. A *step* is the distance between two samples along a run.
 7. A few thousand strokes and a minute of sound take seconds.
 8. Nothing that I drew is left dark: every point of every stroke is within one step of a sample,
    measured along its run.
-9. Cutting a line into more strokes doesn't make it brighter, beyond rounding. Only the length of
-   the runs, and how many are shorter than a step, can slow the loop.
+9. Cutting a line into more strokes doesn't make it brighter, beyond rounding, unless jumps break
+   it into short runs. So jumps may brighten a finely cut line. Only the length of the runs, and how
+   many are shorter than a step, can slow the loop.
 10. A save that I stop leaves the folder with the whole new sound or just as it was.
 11. A traced drawing is my picture, with nothing lost or added: after scaling, every point of a
     drawn outline is within 8 units of a stroke, and every point of a stroke is within 8 units of
@@ -34,7 +33,8 @@ jump. A *step* is the distance between two samples along a run.
 14. No picture crashes or hangs the command, however deeply it's nested, and no other file is read
     for it. A few thousand curves take seconds at most.
 15. A flipped sound draws the exact mirror image of the plain one, sample for sample, at the same
-    size. The rules above hold of it and the mirrored drawing.
+    size. The rules above hold of it and the mirrored drawing. In a flipped channel that has a
+    sample of -32768, every `v` becomes `-1 - v`.
 16. A channel that I don't flip is just as it was.
 17. Saving a sound by `--out` never destroys a file that holds anything but a sound.
 18. On the screen, a jump of over 1/128 of its width is fainter than a stroke, whatever else is in
@@ -64,8 +64,7 @@ jump. A *step* is the distance between two samples along a run.
 - A sound is a whole number of loops, and at least as long as `--length`. One that would be over a
   WAV file's 4 GB is refused.
 - `sound --flip` turns the sign round in the left channel for `x`, the right for `y`, or `both`.
-  Only a channel that has a sample of -32768 also moves down by one. The route, the rate, the loops
-  and the report are the plain sound's. No other command takes the option.
+  The route, the rate, the loops and the report are the plain sound's. No other command takes it.
 - A repeated `--flip` exits with 2, even with the same value. Any other option has its last value.
 - The sound file is saved whole or not at all, and never over the drawing that it's made from. It
   isn't written to a terminal, and `--out` can name no device but /dev/null.

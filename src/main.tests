@@ -85,6 +85,16 @@ test "a stroke that's listed twice is one, and one that partly overlaps it is an
   })
 }
 
+test "a drawing's lines may end in LF, CR LF or CR" with scenarios {
+  roof = "# a roof\r0,0 4,0 4,0 2,3  # 9,9\r\n\r2,3 0,0\r"
+  with_tool(() => {
+    expect run_command("sound - --length 9s --length 30ms -o roof.wav", input: roof)
+      == CommandResult { stderr: "3 strokes and 0 jumps, in 2 loops of 1,920 samples (20.0 ms)\n" }
+    expect run_command("sound - -o bad.wav", input: "# a kite\r0,0 2,3\r\n\n0,4 32768,0\n")
+      == refusal(1, "-: line 4: point 2 isn't X,Y with whole numbers from -32768 to 32767")
+  })
+}
+
 test "a slow loop comes with advice on how to see all of it" with scenarios {
   with_tool(() => {
     expect run_command("sound kite -o a.wav --length 1ms --rate 1000 --refresh 2").stderr.lines()
@@ -222,6 +232,13 @@ test "a sound isn't written to a terminal" with scenarios {
   })
 }
 
+test "a sound that's cut short isn't shown" with scenarios {
+  with_tool(() => {
+    write_file("cut.wav", "RIFF1234WAVEfmt ")
+    expect run_command("show cut.wav --still") == refusal(1, "cut.wav: the file is cut short")
+  })
+}
+
 test "a knob that's out of range is refused" with scenarios {
   with_tool(() => {
     for option in ["--speed 0", "--speed -1", "--speed inf", "--fade 0s", "--rows 1"] {
@@ -251,8 +268,11 @@ test "a random valentine gives its seed, so that it can be made again" with scen
 
 test "a message that can't be used is refused" with scenarios {
   with_tool(() => {
-    expect run_command("draw -m Zoë")
-      == refusal(1, "the font has no ë (it has A-Z, 0-9 and ! ? . , ' - + & ♥)")
+    for options in ["-m Zoë", "--message Zoë --seed 1"] {
+      expect run_command("draw {options}")
+        == refusal(1, "the font has no ë (it has A-Z, 0-9 and ! ? . , ' - + & ♥)")
+    }
+
     expect run_command("sound kite -m Hi -o a.wav")
       == refusal(1, "--message and --seed make up a drawing, so they can't be used with one")
   })
@@ -346,6 +366,24 @@ test "a picture that's cut short is refused, and none of it is printed" with sce
     result = run_command("trace cut.svg")
     expect result.exit_code == 1 and result.stdout == ""
     expect result.stderr.starts_with("valentine: cut.svg: the XML is damaged: ")
+  })
+}
+
+test "a picture in UTF-7 is refused, with advice" with scenarios {
+  picture = `<?xml version="1.0" encoding="UTF-7"?><svg><title>+JmU-</title><line x2="1"/></svg>`
+  with_tool(() => {
+    expect run_command("trace -", input: picture + "\n")
+      == refusal(1, "-: the picture's encoding can't be read, so save it as UTF-8")
+  })
+}
+
+test "visibility, dashes, a style's transform and flowRoot bring no warning" with scenarios {
+  picture = `<svg stroke="red"><line x2="8" visibility="hidden" stroke-dasharray="1"/>`
+    + `<path d="M0 2A0 5 0 1 1 4 2a5 5 0 1 1 0 0" style="transform:scale(9)"/>`
+    + `<flowRoot><rect width="99" height="99"/></flowRoot></svg>`
+  with_tool(() => {
+    expect run_command("trace -", input: picture + "\n")
+      == CommandResult { stdout: "-32000,8000 32000,8000\n-32000,-8000 0,-8000\n" }
   })
 }
 
@@ -498,6 +536,22 @@ test "a sound replaces an old one, and not a piped drawing or a picture" with sc
     write_file("old.wav", "RIFF1234WAVE, cut short")
     stderr = "5 strokes and 1 jump, in 500 loops of 1,920 samples (20.0 ms)\n"
     expect run_command("sound kite -o old.wav") == CommandResult { stderr }
+  })
+}
+
+// Each command has two faults, which are next to each other in the order of refusals.
+test "of two reasons to refuse a sound, the earlier is given" with scenarios {
+  with_tool(() => {
+    write_file("notes.txt", "Not a sound, but the length is refused first.\n")
+    expect run_command("sound kite --seed 1 -o -", has_terminal: true)
+      == refusal(1, "a WAV file would garble the terminal, so name a file or use a pipe")
+    expect run_command("sound kite --seed 1 -o kite")
+      == refusal(1, "--message and --seed make up a drawing, so they can't be used with one")
+    expect run_command("sound bad -o bad") == refusal(1, "the sound would overwrite the drawing")
+    expect run_command("sound - --length 4h -o a.wav", input: "# blank")
+      == refusal(1, "-: the drawing has no strokes")
+    expect run_command("sound kite --length 4h -o notes.txt")
+      == refusal(1, "the sound would be over 4 GB, which is more than a WAV file can hold")
   })
 }
 

@@ -1,15 +1,14 @@
-// The command line. Only this module reads and writes files.
+// The four commands. Only this module and output.stet read or write files.
 import cli
 import io
-import sockets
 import system
-import tasks
 import terminal
-import unix
 import ./card
 import ./display
 import ./drawing { Drawing, Polyline }
+import ./failure { Failure }
 import ./mirror { Flip }
+import ./output
 import ./player
 import ./scope { Scope }
 import ./sound { Sound, Timing }
@@ -61,25 +60,13 @@ const default_fade = 150ms
 // The screen's height when there's no terminal to fit.
 const default_rows = 32
 
-// A save looks for a signal this often, which is about every millisecond.
-const bytes_between_checks = 1 << 20
-
-// If the disk is so stuck that a stopped save takes longer than this, the signal ends it anyway.
-const cleanup_time = 30s
-
 type Length = Duration where it > 0s, "must be more than 0s"
 type Refresh = Int where it >= 1
 
-// Each case holds the message for the user.
-type Failure = bad_input(Text) | write_failed(Text)
-
-// The file that a save would replace holds something else.
-type NotASound {}
-
 fn main() -> u8 {
   command = read_command() catch e { return cli.report(e) }
-  run(command) catch failure {
-    return match failure {
+  run(command) catch e {
+    return match e {
       :bad_input(message) => report(1, message)
       :write_failed(message) => report(3, message)
     }
@@ -133,115 +120,64 @@ fn trace_picture(file: cli.FileOrDash, bytes: [u8]) -> List<Polyline> fails Fail
   svg.trace(bytes) catch e { fail :bad_input("{file.text()}: {e.text()}") }
 }
 
-fn choose_drawing(named: cli.FileOrDash?, options: SoundOptions) -> Drawing fails Failure {
-  file = named else {
-    (paths, seed) = make_card(CardOptions { message: options.message, seed: options.seed })
-    if options.seed is none { io.print_error("a valentine, from seed {seed}") }
-    return Drawing.of(paths) else panic("a card has a heart")
+// Of several reasons to refuse, the user is given the first that's met here.
+fn write_sound(file: cli.FileOrDash?, options: SoundOptions) fails Failure {
+  output.check_not_terminal(options.out)
+  if file is some(input) {
+    check_no_card_options(options)
+    output.check_not_input(options.out, input)
   }
 
+  source = if file is some(input) { read_drawing(input) } else { card_drawing(options) }
+  rendered = render(source, options)
+  stopped_by = output.save(rendered, options.out)
+  if stopped_by is some(signal) { return Signals.exit_with_signal(signal) }
+
+  print_summary(rendered)
+}
+
+fn check_no_card_options(options: SoundOptions) fails Failure {
   if options.message is not none or options.seed is not none {
     fail :bad_input("--message and --seed make up a drawing, so they can't be used with one")
   }
-
-  if would_overwrite(file, options.out) { fail :bad_input("the sound would overwrite the drawing") }
-
-  text = read_input(file)
-  if svg.is_picture(text) {
-    return Drawing.of(trace_picture(file, text)) else panic("a traced picture has a stroke")
-  }
-
-  drawing.parse(text) catch e { fail :bad_input("{file.text()}: {e.text()}") }
 }
 
-// `-` may be redirected to a file, so it's compared too. Only a regular file can be lost, and not a
-// socket that's used in both directions.
-fn would_overwrite(input: cli.FileOrDash, out: cli.FileOrDash) -> Bool fails Failure {
-  source = io.stat(input.path() else "/dev/stdin") catch e { fail :bad_input(e.unquoted()) }
-  target = io.stat(out.path() else "/dev/stdout") catch e { fail :write_failed(e.unquoted()) }
-  source is some(from) and target is some(to) and from.kind is :file and from.is_same_file(to)
-}
-
-// A terminal has many names, so any device but /dev/null is taken for one.
-fn may_be_terminal(out: cli.FileOrDash) -> Bool fails Failure {
-  path = out.path() else return Terminal.is_terminal(:output)
-  (io.stat(path)?.kind is some(:char_device) and not io.is_same_file(path, "/dev/null")) catch e {
-    fail :write_failed(e.unquoted())
-  }
-}
-
-fn write_sound(file: cli.FileOrDash?, options: SoundOptions) fails Failure {
-  if may_be_terminal(options.out) {
-    fail :bad_input("a WAV file would garble the terminal, so name a file or use a pipe")
+fn read_drawing(file: cli.FileOrDash) -> Drawing fails Failure {
+  bytes = read_input(file)
+  if svg.is_picture(bytes) {
+    return Drawing.of(trace_picture(file, bytes)) else panic("a traced picture has a stroke")
   }
 
-  picture = choose_drawing(file, options)
+  drawing.parse(bytes) catch e { fail :bad_input("{file.text()}: {e.text()}") }
+}
+
+fn card_drawing(options: SoundOptions) -> Drawing fails Failure {
+  (paths, seed) = make_card(CardOptions { message: options.message, seed: options.seed })
+  if options.seed is none { io.print_error("a valentine, from seed {seed}") }
+  Drawing.of(paths) else panic("a card has a heart")
+}
+
+fn render(source: Drawing, options: SoundOptions) -> Sound fails Failure {
   timing = Timing { rate: options.rate, refresh: options.refresh, length: options.length }
-  var rendered = sound.render(picture, timing) catch _ {
+  var rendered = sound.render(source, timing) catch _ {
     fail :bad_input("the sound would be over 4 GB, which is more than a WAV file can hold")
   }
 
   if options.flip is some(flip) { rendered.flip(flip) }
+  rendered
+}
 
-  stopped_by = save(rendered, options.out.path()) catch e {
-    fail match e {
-      NotASound(_) =>
-        :bad_input("{options.out.text()}: saving would overwrite a file that isn't a sound")
-      io.Error(reason) => :write_failed(reason.unquoted())
-    }
-  }
+fn print_summary(rendered: Sound) {
+  strokes = rendered.stroke_count.with_noun("stroke", "strokes")
+  jumps = rendered.jump_count.with_noun("jump", "jumps")
+  samples = rendered.one_loop.size.with_noun("sample", "samples")
+  loops = rendered.loops.with_noun("loop", "loops")
+  milliseconds = (rendered.loop_seconds() * 1000.0).to_fixed(1)
+  io.print_error("{strokes} and {jumps}, in {loops} of {samples} ({milliseconds} ms)")
 
-  if stopped_by is some(signal) { return Signals.exit_with_signal(signal) }
-
-  io.print_error(summary(rendered))
   if rendered.loop_seconds() > default_fade.float_seconds() {
     fade = (3.0 * rendered.loop_seconds()).to_fixed(1)
     io.print_error("a loop outlasts the glow, so show it with --still or --fade {fade}s")
-  }
-}
-
-// Returns the signal that came during the save, if any. The file is then whole, or as it was.
-fn save(rendered: Sound, out: Path?) -> unix.SignalKind? fails io.Error | NotASound {
-  if out is some(path) and io.stat(path)?.kind is none | some(:file) {
-    (_, received) = sockets.until_signal([:int, :term, :hup], cleanup_time, () => {
-      save_until_canceled(rendered, path) catch io.Error { reason: :canceled, .. } {}
-    })
-
-    return received
-  }
-
-  // A pipe leaves nothing to remove. It can also block, and a signal that's caught would then wait.
-  io.save_or_print(out, add => rendered.write(add))
-  none
-}
-
-// A write doesn't notice a cancel, so this looks for one between pieces. A save that fails removes
-// its unfinished file.
-fn save_until_canceled(rendered: Sound, path: Path) fails io.Error | NotASound {
-  check_replaceable(path)
-  var unchecked_bytes = 0
-  io.save_or_print(path, add => {
-    rendered.write(bytes => {
-      for piece in bytes.chunks(bytes_between_checks) {
-        add(piece)
-        unchecked_bytes += piece.size
-        if unchecked_bytes >= bytes_between_checks {
-          if not tasks.yield_now() { fail io.error(path, :canceled) }
-          unchecked_bytes = 0
-        }
-      }
-    })
-
-    // A long save gives another program time to put a file there.
-    check_replaceable(path)
-  })
-}
-
-// A regular file may be replaced only if it's empty or begins as a WAV does.
-fn check_replaceable(path: Path) fails io.Error | NotASound {
-  if io.stat(path) is some(found) and found.kind is :file and found.size > 0 {
-    start = io.open(path).read_exact(0, wav.signature_size) else fail NotASound {}
-    if not wav.has_signature(start) { fail NotASound {} }
   }
 }
 
@@ -286,13 +222,4 @@ fn still_rows() -> display.Rows {
 
 fn read_input(file: cli.FileOrDash) -> List<u8> fails Failure {
   io.reader_or_stdin(file.path()).read_all() catch e { fail :bad_input(e.unquoted()) }
-}
-
-fn summary(rendered: Sound) -> Text {
-  strokes = rendered.stroke_count.with_noun("stroke", "strokes")
-  jumps = rendered.jump_count.with_noun("jump", "jumps")
-  samples = rendered.one_loop.size.with_noun("sample", "samples")
-  loops = rendered.loops.with_noun("loop", "loops")
-  milliseconds = (rendered.loop_seconds() * 1000.0).to_fixed(1)
-  "{strokes} and {jumps}, in {loops} of {samples} ({milliseconds} ms)"
 }

@@ -4,10 +4,10 @@ import io
 import system
 import terminal
 import ./card
+import ./command_line { CardOptions, Command, ShowOptions, SoundOptions, default_fade }
 import ./display
 import ./drawing { Drawing, Polyline }
 import ./failure { Failure }
-import ./mirror { Flip }
 import ./output
 import ./player
 import ./scope { Scope }
@@ -15,56 +15,11 @@ import ./sound { Sound, Timing }
 import ./svg
 import ./wav { Recording }
 
-// Turns a line drawing into a sound that draws it on an oscilloscope.
-type Command =
-  | draw(CardOptions)               // make up a valentine, and print it as a drawing
-  | trace(picture: cli.FileOrDash)  // print an SVG picture's outlines as a drawing
-  // write a drawing, an SVG picture or a new valentine, as a WAV file
-  | sound(drawing: cli.FileOrDash?, SoundOptions)
-  | show(sound: cli.FileOrDash, ShowOptions)  // play a WAV file into the oscilloscope
-
-Command is cli.Cli
-
-data CardOptions {
-  message: Text?,  // the words in the heart, in place of BE MINE
-  seed: Int?,      // which card to make, in place of one at random
-}
-
-CardOptions is cli.Cli { message as "-m --message TEXT" }
-
-data SoundOptions {
-  message: Text?,           // with no drawing, the words in the heart
-  seed: Int?,               // with no drawing, which card to make
-  out: cli.FileOrDash,      // the WAV file to write
-  length: Length = 10s,     // how long it lasts, rounded up to whole loops
-  rate: wav.Rate = 96_000,  // samples in a second
-  refresh: Refresh = 50,    // loops in a second, or fewer if the drawing needs longer
-  flip: Flip?,              // mirror the picture: x is left to right, and y is top to bottom
-}
-
-SoundOptions is cli.Cli {
-  message as "-m --message TEXT", out as "-o --out FILE", flip as "--flip AXIS"
-}
-
-data ShowOptions {
-  still: Bool,  // print one picture of the whole sound, as happens when there's no terminal
-  speed: player.Speed = 1.0,  // try 0.005 to follow the beam
-  fade: player.Fade = default_fade,  // how long the trace takes to lose half of its brightness
-  rows: display.Rows?,  // the screen's height in lines, if it isn't to fit the terminal
-}
-
-ShowOptions is cli.Cli
-
-const default_fade = 150ms
-
 // The screen's height when there's no terminal to fit.
 const default_rows = 32
 
-type Length = Duration where it > 0s, "must be more than 0s"
-type Refresh = Int where it >= 1
-
 fn main() -> u8 {
-  command = read_command() catch e { return cli.report(e) }
+  command = command_line.parse() catch e { return cli.report(e) }
   run(command) catch e {
     return match e {
       :bad_input(message) => report(1, message)
@@ -73,22 +28,6 @@ fn main() -> u8 {
   }
 
   0
-}
-
-// cli can refuse every repeated option or none, and its help would say that a List can be repeated.
-fn read_command() -> Command fails cli.Error {
-  command = cli.read<Command>("valentine")
-  var flips = 0
-  for argument in Env.args() {
-    if argument == "--" { break }
-    if argument == "--flip" or argument.starts_with("--flip=") { flips += 1 }
-  }
-
-  if flips > 1 {
-    fail cli.invalid("valentine", "--flip can be given only once, as x, y or both")
-  }
-
-  command
 }
 
 fn report(exit_code: u8, message: Str) -> u8 {

@@ -7,6 +7,7 @@ import server/scenarios {
   run_command, write_file,
 }
 import ./helpers { Spread, dot, heart, point, scribble, wav_file }
+import ./mirror { Flip }
 
 const kite = "0,0 2,3 0,4 -2,3 0,0 0,-2\n"
 

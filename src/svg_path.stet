@@ -5,7 +5,7 @@ import ./curve { Curve }
 import ./exact { Exact }
 import ./outline { Outline, Segment }
 import ./rounding
-import ./svg_arc { Arc }
+import ./svg_arc { Arc, Chord }
 import ./svg_numbers { Flaw }
 import ./transform { Vector }
 
@@ -113,11 +113,17 @@ fn moved(from: Exact, spelling: Str, is_relative: Bool) -> Exact fails Flaw {
   if is_relative { from.plus(number) } else { number }
 }
 
-fn Pen.follow(edit self, command: Command, numbers: [F64], is_relative: Bool, chord: Vector?) {
+fn Pen.follow(
+  edit self,
+  command: Command,
+  numbers: [F64],
+  is_relative: Bool,
+  exact_chord: Vector?,
+) {
   from = @position()
   origin = if is_relative { from } else { zero }
 
-  // A curve's points are offsets from its start, and so is `end`.
+  // A curve's points are offsets from its start, and the chord is the offset of its end.
   shift = origin - from
 
   // The end as it would be written with both of its numbers.
@@ -128,7 +134,7 @@ fn Pen.follow(edit self, command: Command, numbers: [F64], is_relative: Bool, ch
     else => pair(numbers, numbers.size - 2)
   }
 
-  (to, end) = (origin + written, shift + written)
+  (to, chord) = (origin + written, shift + written)
   if is_relative { @drift += rounding.sum_error(from, written) }
   mirrored = @mirrored.take()
   match command {
@@ -138,19 +144,18 @@ fn Pen.follow(edit self, command: Command, numbers: [F64], is_relative: Bool, ch
     }
     :close => @close()
     :line | :horizontal | :vertical => @add(Segment { to })
-    :cubic => @add_cubic(to, shift + pair(numbers, 0), shift + pair(numbers, 2), end)
+    :cubic => @add_cubic(to, shift + pair(numbers, 0), shift + pair(numbers, 2), chord)
     :smooth_cubic => {
       first = if mirrored is some(:cubic(control)) { control } else { zero }
-      @add_cubic(to, first, shift + pair(numbers, 0), end)
+      @add_cubic(to, first, shift + pair(numbers, 0), chord)
     }
-    :quadratic => @add_quadratic(to, shift + pair(numbers, 0), end)
+    :quadratic => @add_quadratic(to, shift + pair(numbers, 0), chord)
     :smooth_quadratic => {
       // Each of these takes on the error in the control point before it.
       first = if mirrored is some(:quadratic(control)) { control } else { zero }
       @drift += rounding.error(first.max_abs_component() + shift.max_abs_component())
-      @add_quadratic(to, first, end)
+      @add_quadratic(to, first, chord)
     }
-    :arc if chord == zero => {}
     :arc => {
       arc = Arc {
         radii: pair(numbers, 0).abs(),
@@ -160,32 +165,30 @@ fn Pen.follow(edit self, command: Command, numbers: [F64], is_relative: Bool, ch
       }
 
       misread = @drift + rounding.reading_error(from) + rounding.reading_error(to)
-      if chord is some(exact)
-          and arc.needs_exact_end(exact, max(misread, (exact - end).max_abs_component())) {
-        @add_arc(to, arc, exact, 0.0)
-      } else {
-        @add_arc(to, arc, end, if is_relative { 0.0 } else { misread })
-      }
+      error = if is_relative { 0.0 } else { misread }
+      @add_arc(to, arc, Chord { rounded: chord, error, exact: exact_chord else chord })
     }
   }
 }
 
 fn pair(numbers: [F64], at: Size) -> Vector { vec2(numbers[at], numbers[at + 1]) }
 
-fn Pen.add_cubic(edit self, to: Vector, first: Vector, second: Vector, end: Vector) {
-  @add(Segment { to, curve: Curve.cubic(first, second, end) })
-  @mirrored = :cubic(end - second)
+fn Pen.add_cubic(edit self, to: Vector, first: Vector, second: Vector, chord: Vector) {
+  @add(Segment { to, curve: Curve.cubic(first, second, chord) })
+  @mirrored = :cubic(chord - second)
 }
 
-fn Pen.add_quadratic(edit self, to: Vector, control: Vector, end: Vector) {
-  @add(Segment { to, curve: Curve.quadratic(control, end) })
-  @mirrored = :quadratic(end - control)
+fn Pen.add_quadratic(edit self, to: Vector, control: Vector, chord: Vector) {
+  @add(Segment { to, curve: Curve.quadratic(control, chord) })
+  @mirrored = :quadratic(chord - control)
 }
 
-fn Pen.add_arc(edit self, to: Vector, arc: Arc, end: Vector, end_error: F64) {
-  if end == zero { return }
-  if not arc.has_radii() { return @add(Segment { to }) }
-  @add(Segment { to, curve: arc.curve_to(end) }, arc.error_for(end, end_error))
+fn Pen.add_arc(edit self, to: Vector, arc: Arc, chord: Chord) {
+  match arc.drawn_over(chord) {
+    :nothing => {}
+    :line => @add(Segment { to })
+    :curve(curve, error) => @add(Segment { to, curve }, error)
+  }
 }
 
 fn Pen.position(self) -> Vector {

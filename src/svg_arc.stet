@@ -5,6 +5,8 @@ import ./curve { Curve }
 import ./rounding
 import ./transform { Matrix, Vector }
 
+const zero: Vector = vec2(0.0, 0.0)
+
 pub data Arc {
   radii: Vector,
   tilt: F64,           // in radians
@@ -16,7 +18,7 @@ pub data Arc {
 pub data Chord {
   rounded: Vector,  // by the floats that the rest of the path is drawn from
   error: F64,       // how wrong that may be
-  exact: Vector,    // by the decimals as written, with only the answer rounded
+  exact: Vector?,   // by the decimals as written, which only an absolute end needs
 }
 
 pub type Drawn = nothing | line | curve(Curve, error: F64)
@@ -24,21 +26,19 @@ pub type Drawn = nothing | line | curve(Curve, error: F64)
 // Decides whether the arc is drawn, and from which chord.
 pub fn Arc.drawn_over(self, chord: Chord) -> Drawn {
   // SVG leaves out an arc that ends where it starts. Floats can miss that, as .1 + .2 isn't .3.
-  if is_zero(chord.exact) { return :nothing }
+  if chord.exact == zero { return :nothing }
 
-  error = max(chord.error, (chord.exact - chord.rounded).max_abs_component())
-  if @needs_exact_chord(chord.exact, error) {
-    return :curve(@curve_to(chord.exact), @error_for(chord.exact, 0.0))
+  if chord.exact is some(exact) {
+    error = max(chord.error, (exact - chord.rounded).max_abs_component())
+    if @needs_exact_chord(exact, error) { return :curve(@curve_to(exact), @error_for(exact, 0.0)) }
   }
 
   // Any other arc is drawn from the floats. Ends that differ as written can still round to one
   // point, which gives it no direction.
-  if is_zero(chord.rounded) { return :nothing }
+  if chord.rounded == zero { return :nothing }
   if not @has_radii() { return :line }
   :curve(@curve_to(chord.rounded), @error_for(chord.rounded, chord.error))
 }
-
-fn is_zero(chord: Vector) -> Bool { chord == vec2(0.0, 0.0) }
 
 fn Arc.has_radii(self) -> Bool { @radii.x > 0.0 and @radii.y > 0.0 }
 

@@ -1,3 +1,6 @@
+import ./helpers { point }
+import ./svg { trace }
+
 // Returns each outline's corners, and a z if it's closed.
 fn corners(text: Str) -> Text {
   parse(text)
@@ -45,4 +48,15 @@ test "a curve's short spellings mean the same as its long one" {
     ("Q2 3 4 5zT9 9", "Q2 3 4 5zM1 1Q1 1 9 9"),
   )
   expect segments("M1 1" + short) == segments("M1 1" + long)
+}
+
+test "the box is around a curve, and not its control points" {
+  path = trace(`<svg><path d="M0 0Q1 8 2 0" transform="rotate(180 5 5)"/></svg>`)[0]
+  expect path.first() == point(16_000, -32_000) and path.last() == point(-16_000, -32_000)
+  expect path.has(point(0, 32_000)) and path.all(it => it.y <= 32_000)
+}
+
+test "a circle that's made of Bézier curves takes at most 400 strokes" {
+  quarters = "M0 9C5 9 9 5 9 0S5-9 0-9-9-5-9 0-5 9 0 9z"
+  expect trace("<svg><path d='{quarters}'/></svg>")[0].size - 1 <= 400
 }

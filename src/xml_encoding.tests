@@ -1,3 +1,7 @@
+import codec
+import ./svg { is_picture, trace }
+import ./svg_helpers { dash, dash_drawing, outcome, traced }
+
 test "UTF-8 is read with or without its mark" {
   expect decode(each("", "\u{feff}") + "<é/>") == "<é/>"
 }
@@ -52,4 +56,29 @@ test "a picture whose declaration is itself in a foreign encoding is refused as 
   file = each("+ADw?xml", "\u{1b}$)C<?xml", "\u{0}<\u{0}?", "<\u{0}\u{0}\u{0}")
   expect starts_with_tag(file)
   expect decode(file) fails :unreadable
+}
+
+test "a picture needn't be in UTF-8" {
+  latin_1 =
+    concat([`<?xml version="1.0" encoding="ISO-8859-1"?><svg id="`, [0xe9], `">`, dash, "</svg>"])
+  utf_16 = concat([[0xff, 0xfe], "<svg>{dash}</svg>".bytes.flat_map(byte => [byte, 0])])
+  file = each(latin_1, utf_16)
+  expect is_picture(file) and outcome(file) == dash_drawing
+  expect trace(concat([`<svg id="`, [0xe9], `"/>`])) fails :undecodable(:misfit)
+}
+
+test "a picture in Shift_JIS, Big5 or GBK is traced as its UTF-8 copy is" {
+  stroked = `<rect width="5" height="5" style="fill:none;font-family:'WORD';stroke:red"/>`
+  hidden = `<rect width="5" height="5" style="fill:url(#WORD);display:none"/>`
+  (encoding, contents, word, hex) = each(
+    ("Shift_JIS", stroked, "表", "955c"),
+    ("Shift_JIS", hidden, "グラデーション", "834f83898366815b835683878393"),
+    ("Shift_JIS", "<metadata><WORD/></metadata>", "データ", "8366815b835e"),
+    ("Big5", stroked, "功", "a55c"),
+    ("GBK", stroked, "乗", "815c"),
+  )
+  picture = "<?xml version='1.0' encoding='{encoding}'?><svg>{contents}{dash}</svg>"
+  encoded = codec.from_hex(hex) else panic("it's hex")
+  expect outcome(picture.bytes.replace("WORD", encoded))
+    == traced(contents.replace("WORD", word) + dash)
 }

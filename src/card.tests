@@ -1,4 +1,4 @@
-import ./sound
+import ./helpers { loop_of }
 
 test "a seed always makes the same card, and seeds differ" {
   expect make("Hi", 7) == make("Hi", 7)
@@ -7,11 +7,8 @@ test "a seed always makes the same card, and seeds differ" {
 
 test "a card reads back from its text, and is drawn 50 times a second" (seed: Int) {
   paths = make("Will you be mine?", seed)
-  picture = drawing.parse(drawing.format(paths))
-  expect drawing.Drawing.of(paths) == picture
-
-  timing = sound.Timing { rate: 96_000, refresh: 50, length: 1ms }
-  expect sound.render(picture, timing).one_loop.size == 1920
+  expect drawing.Drawing.of(paths) == drawing.parse(drawing.format(paths))
+  expect loop_of(paths, 96_000 / 50).size == 1920
 }
 
 // Counts the edges that a ray from the point to the right crosses.

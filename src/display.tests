@@ -1,24 +1,9 @@
 import random
-import ./drawing
 import ./geometry { Point }
-import ./helpers { point, wav_file }
-import ./sound
+import ./helpers { corner_with_jump, exposed, point, wav_file }
 import ./wav
 
-// An L, with a jump from one tip to the other.
-fn corner(rows: Rows) -> Scope {
-  timing = sound.Timing { rate: 48_000, refresh: 50, length: 1ms }
-  one_loop = sound.render(drawing.parse("0,1 0,0 1,0"), timing).one_loop
-  exposed(one_loop + one_loop, rows)
-}
-
-fn exposed(samples: [Point], rows: Rows) -> Scope {
-  file = wav_file(samples)
-  recording = wav.read(file)
-  var screen = Scope.new(side_for(rows), recording)
-  screen.play(recording, 0, recording.size())
-  screen
-}
+fn corner(rows: Rows) -> Scope { exposed(corner_with_jump(), side_for(rows)) }
 
 fn without_escapes(line: Str) -> Text {
   pieces = line.split('\u{1b}').list()
@@ -59,7 +44,7 @@ test "a picture fits its terminal" (columns: u8, lines: u8, palette: ColorSuppor
 
 // Returns a screen on which the beam has made the moves within each run, and no others.
 fn without_jumps(runs: [List<Point>], rows: Rows) -> Scope {
-  var screen = exposed([], rows)
+  var screen = exposed([], side_for(rows))
   for run in runs {
     // The beam rests at both ends.
     file = wav_file([run[0]] + run + [run[run.size - 1]])
@@ -89,7 +74,7 @@ test "no jump looks like a stroke, whatever else is in the sound" (
     (x, y) = (x + (size - 1) * spacing + dx, y + dy)
   }
 
-  (screen, strokes) = (exposed(runs.flatten(), rows), without_jumps(runs, rows))
+  (screen, strokes) = (exposed(runs.flatten(), side_for(rows)), without_jumps(runs, rows))
   expect picture(screen, :plain, "") == picture(strokes, :plain, "")
 
   // In color, all of a character's dots have one shade, and the brightest is for strokes alone.

@@ -1,8 +1,10 @@
-// Shapes that several modules' tests use.
+// Shapes, sounds and screens that several modules' tests use.
 import math { tau }
 import random
 import ./drawing { Drawing, Polyline }
 import ./geometry { Point, Stroke }
+import ./scope { Scope }
+import ./sound { Timing }
 import ./wav
 
 pub fn point(x: Int, y: Int) -> Point { Point { x: i16(x), y: i16(y) } }
@@ -26,7 +28,7 @@ pub fn scribble(seed: Int, count: Size, spread: Spread) -> Drawing {
     point(rng.between(-reach, reach), rng.between(-reach, reach))
   }))
 
-  Drawing.of(paths + [[point(0, 0), point(reach, 1)]]) else panic("the last path is a stroke")
+  drawing_of(paths + [[point(0, 0), point(reach, 1)]])
 }
 
 // Returns a heart that nearly fills the screen, in this many strokes.
@@ -45,4 +47,28 @@ pub fn dot(x: Int, y: Int) -> Polyline { [point(x, y), point(x + 1, y)] }
 
 pub fn wav_file(samples: [Point], rate: wav.Rate = 48_000) -> List<u8> {
   wav.header(rate, samples.size) + wav.pack(samples)
+}
+
+pub fn drawing_of(paths: [Polyline]) -> Drawing {
+  Drawing.of(paths) else panic("a test's paths have a stroke")
+}
+
+// Returns one loop of the paths' sound, with this many samples unless it needs more.
+pub fn loop_of(paths: [Polyline], wanted: wav.Rate) -> List<Point> {
+  sound.render(drawing_of(paths), Timing { rate: wanted, refresh: 1, length: 1us }).one_loop
+}
+
+// Returns two loops of an L, so that the beam makes the jump from one tip to the other.
+pub fn corner_with_jump() -> List<Point> {
+  one_loop = loop_of([[point(0, 1), point(0, 0), point(1, 0)]], 960)
+  one_loop + one_loop
+}
+
+// Returns a screen on which all of the samples have been played, with no fading.
+pub fn exposed(samples: [Point], side: scope.Side) -> Scope {
+  file = wav_file(samples)
+  recording = wav.read(file)
+  var screen = Scope.new(side, recording)
+  screen.play(recording, 0, recording.size())
+  screen
 }

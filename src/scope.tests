@@ -1,16 +1,7 @@
 import graph { UnionFind }
 import random
 import ./drawing
-import ./helpers { heart, point, wav_file }
-import ./sound
-
-fn exposed(samples: [Point], side: Side) -> Scope {
-  file = wav_file(samples)
-  recording = wav.read(file)
-  var screen = Scope.new(side, recording)
-  screen.play(recording, 0, recording.size())
-  screen
-}
+import ./helpers { corner_with_jump, drawing_of, exposed, heart, loop_of, point }
 
 // Returns the rows, with # for a bright dot and : for a faint one.
 fn Scope.sketch(self) -> List<Text> {
@@ -20,9 +11,7 @@ fn Scope.sketch(self) -> List<Text> {
 }
 
 test "left steers across and right steers up, with bright strokes and a faint jump" {
-  timing = sound.Timing { rate: 48_000, refresh: 50, length: 1ms }
-  one_loop = sound.render(drawing.parse("0,1 0,0 1,0"), timing).one_loop
-  expect exposed(one_loop + one_loop, 8).sketch() == [
+  expect exposed(corner_with_jump(), 8).sketch() == [
     "........",
     ".#......",
     ".#:.....",
@@ -34,11 +23,15 @@ test "left steers across and right steers up, with bright strokes and a faint ju
   ]
 }
 
+test "a move is fully bright just if rounding could have made it from 512 units" {
+  (x, y, is_stroke) = each((513, 0, true), (363, 363, true), (514, 0, false), (363, 364, false))
+  screen = exposed([point(0, 0), point(x, y)], 800)
+  expect screen.dots.any(dot => 0.0 < dot < 1.0) != is_stroke
+}
+
 test "a line is equally bright at any angle, and has no gaps" (x: i16, y: i16) {
   end = if x == 0 and y == 0 { point(1, 0) } else { Point { x, y } }
-  line = drawing.Drawing.of([[point(0, 0), end]]) else panic("the ends differ")
-  timing = sound.Timing { rate: 48_000, refresh: 50, length: 1ms }
-  one_loop = sound.render(line, timing).one_loop
+  one_loop = loop_of([[point(0, 0), end]], 960)
   screen = exposed(one_loop, 40)
   expect screen.dots.all(dot => dot == 0.0 or dot > 0.95)
 
@@ -49,10 +42,8 @@ test "a line is equally bright at any angle, and has no gaps" (x: i16, y: i16) {
 
 test "a line is fully bright beside a patch of shading" {
   shading = List.filled_by(2500, i => point(20 * i - 25_000, 500 * (i % 2)))
-  picture = drawing.Drawing.of([shading, [point(-30_000, 20_000), point(30_000, 20_000)]])
-    else panic("it has strokes")
-  timing = sound.Timing { rate: 96_000, refresh: 50, length: 1ms }
-  screen = exposed(sound.render(picture, timing).one_loop, 128)
+  line = [point(-30_000, 20_000), point(30_000, 20_000)].list()
+  screen = exposed(loop_of([shading, line], 1920), 128)
   expect screen.dots[..50 * 128].count(dot => dot == 1.0) > 110
 }
 
@@ -71,8 +62,7 @@ fn fine_detail(kind: Detail, size: Int, seed: Int) -> List<drawing.Polyline> {
     :zigzag => [List.filled_by(1000, i => point(20 * i, size * (i % 2)))]
     :scrawl => [List.filled_by(1000, i => point(20 * i, rng.between(0, size)))]
     :specks => List.filled_by(1000, i => {
-      (x, y) = (i % 32 * size + rng.between(0, size), i / 32 * size + rng.between(0, size))
-      [point(x, y), point(x + 1, y)].list()
+      helpers.dot(i % 32 * size + rng.between(0, size), i / 32 * size + rng.between(0, size))
     })
   }
 }
@@ -89,14 +79,13 @@ test "every stroke is fully bright, whatever else is in the drawing" (
 ) {
   // The specks in the corners keep the drawing from being moved or magnified.
   var paths = fine_detail(kind, size, seed)
-  paths.push([point(-32_768, -32_768), point(-32_767, -32_768)])
-  paths.push([point(32_767, 32_767), point(32_766, 32_767)])
+  paths.push(helpers.dot(-32_768, -32_768))
+  paths.push(helpers.dot(32_766, 32_767))
   if has_line {
     paths.push([point(-30_000, -20_000), point(30_000, -20_000)])
   }
 
-  picture = drawing.Drawing.of(paths) else panic("it has strokes")
-  one_loop = sound.render(picture, sound.Timing { rate: wanted, refresh: 1, length: 1us }).one_loop
+  one_loop = loop_of(paths, wanted)
   screen = exposed(one_loop, 400)
   for sample in one_loop { expect screen.is_bright_at(sample) }
   if has_line {
@@ -126,18 +115,17 @@ test "a fine curve is unbroken, at any spacing" (
   side: TestSide,
 ) {
   // The heart is cut open, so that any break would leave it in two pieces.
-  curve = drawing.Drawing.of([heart(strokes)[strokes / 10..].list()]) else panic("it has strokes")
-  one_loop = sound.render(curve, sound.Timing { rate: wanted, refresh: 1, length: 1us }).one_loop
+  one_loop = loop_of([heart(strokes)[strokes / 10..].list()], wanted)
   expect exposed(one_loop, side).bright_patches() == 1
 }
 
 test "dots around a fine curve are fully bright, and so is all of the curve" {
   dots = heart(200)[..200].map(place => helpers.dot(Int(place.x) * 21 / 20, Int(place.y) - 300))
-  picture = drawing.Drawing.of([heart(3000)] + dots) else panic("it has strokes")
-  one_loop = sound.render(picture, sound.Timing { rate: 96_000, refresh: 50, length: 1us }).one_loop
+  paths = [heart(3000)] + dots
+  one_loop = loop_of(paths, 1920)
   screen = exposed(one_loop, 128)
   expect one_loop.size == 1920
-  for stroke in picture.fitted().strokes { expect screen.is_bright_at(stroke.from) }
+  for stroke in drawing_of(paths).fitted().strokes { expect screen.is_bright_at(stroke.from) }
 }
 
 test "the trace fades, and silence is a dot in the middle" {
@@ -155,10 +143,4 @@ test "no sound takes the beam off the screen" (samples: List<Point>, size: u8) {
       expect screen.brightness(column, row) == 0.0
     }
   }
-}
-
-test "a move is fully bright just if rounding could have made it from 512 units" {
-  (x, y, is_stroke) = each((513, 0, true), (363, 363, true), (514, 0, false), (363, 364, false))
-  screen = exposed([point(0, 0), point(x, y)], 800)
-  expect screen.dots.any(dot => 0.0 < dot < 1.0) != is_stroke
 }

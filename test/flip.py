@@ -1,23 +1,20 @@
 #!/usr/bin/env python3
 """Compares $PROGRAM's flipped sounds with its plain ones, sample for sample."""
-import os
 import pathlib
 import random
 import struct
-import subprocess
 
-PROGRAM = os.environ["PROGRAM"]
+from program import run
+
 HEADER_SIZE = 44
 
 
 def sound(arguments, text):
     """Returns the report, the header and the channels, which a file and a pipe have to agree on."""
+    command = ["sound", *arguments, "--length", "0.1s", "-o"]
+    saved, piped = (run(*command, out, input=text.encode()) for out in ["sound.wav", "-"])
+    assert saved.returncode == piped.returncode == 0, (saved.stderr, piped.stderr)
 
-    def write_to(out):
-        command = [PROGRAM, "sound", *arguments, "--length", "0.1s", "-o", out]
-        return subprocess.run(command, input=text.encode(), capture_output=True, check=True)
-
-    saved, piped = write_to("sound.wav"), write_to("-")
     file = pathlib.Path("sound.wav").read_bytes()
     assert (piped.stdout, piped.stderr) == (file, saved.stderr)
 

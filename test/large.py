@@ -3,24 +3,16 @@
 import collections
 import itertools
 import math
-import os
 import random
 import struct
-import subprocess
 import time
 import wave
 
-PROGRAM = os.environ["PROGRAM"]
+from program import output_of
+
 CELL = 900  # Each stroke has a square of its own, so a sample's place says which stroke it's on.
 ROUNDING = math.sqrt(0.5)
 TICK = 1 / 256  # The program measures lengths and distances along strokes to this precision.
-
-
-def run(*arguments):
-    start = time.monotonic()
-    output = subprocess.run([PROGRAM, *arguments], check=True, stdout=subprocess.PIPE).stdout
-    assert time.monotonic() - start < 10, f"{arguments} took too long"
-    return output.decode()
 
 
 def one_loop(strokes):
@@ -28,8 +20,8 @@ def one_loop(strokes):
     with open("drawing.txt", "w") as drawing:
         drawing.writelines(f"{a[0]},{a[1]} {b[0]},{b[1]}\n" for a, b in strokes)
 
-    run("sound", "drawing.txt", "-o", "sound.wav", "--length", "60s")
-    assert len(run("show", "sound.wav").splitlines()) == 34
+    output_of("sound", "drawing.txt", "-o", "sound.wav", "--length", "60s", seconds=10)
+    assert len(output_of("show", "sound.wav", seconds=10).decode().splitlines()) == 34
     with wave.open("sound.wav") as sound:
         assert (sound.getnchannels(), sound.getsampwidth(), sound.getframerate()) == (2, 2, 96000)
         assert sound.getnframes() >= 60 * 96000

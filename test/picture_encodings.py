@@ -4,10 +4,9 @@
 It has to be traced as its UTF-8 copy is, or else refused with the advice to save it as UTF-8.
 """
 import encodings.aliases
-import os
-import subprocess
 
-PROGRAM = os.environ["PROGRAM"]
+from program import run
+
 ACCEPTED = """
     UTF-8 UTF-16 US-ASCII ISO-8859-1 ISO-8859-15 latin1 windows-1251 windows-1252 IBM437 KOI8-R
     macintosh TIS-620 EUC-JP EUC-KR Shift_JIS sjis cp932 Big5 Big5-HKSCS GB2312 GBK GB18030 cp949
@@ -21,10 +20,6 @@ SHAPES = """
 <metadata><a{1} a{1}="{1}"><![CDATA[{1}]]></a{1}></metadata>"""
 
 
-def run(picture, *arguments):
-    return subprocess.run([PROGRAM, *arguments], input=picture, capture_output=True, timeout=60)
-
-
 def survives(text, encoding):
     try:
         return text.encode(encoding).decode(encoding) == text
@@ -35,13 +30,13 @@ def survives(text, encoding):
 def check(encoding, letters):
     picture = f"<svg>{''.join(SHAPES.format(*pair) for pair in enumerate(letters))}</svg>"
     encoded = f'<?xml version="1.0" encoding="{encoding}"?>{picture}'.encode(encoding)
-    traced = run(encoded, "trace", "-")
+    traced = run("trace", "-", input=encoded)
     if traced.returncode == 0 or encoding in ACCEPTED:
-        expected = run(picture.encode(), "trace", "-").stdout
+        expected = run("trace", "-", input=picture.encode()).stdout
         assert len(expected.splitlines()) == len(letters), encoding
         assert traced.stdout == expected, f"{encoding} is misread: {traced.stderr}"
     else:
-        for refused in [traced, run(encoded, "sound", "-", "-o", "-")]:
+        for refused in [traced, run("sound", "-", "-o", "-", input=encoded)]:
             assert (refused.returncode, refused.stdout) == (1, b""), encoding
             assert b"save it as UTF-8" in refused.stderr, f"{encoding}: {refused.stderr}"
 

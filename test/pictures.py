@@ -10,16 +10,10 @@ import math
 import os
 import random
 import re
-import subprocess
 
-PROGRAM = os.environ["PROGRAM"]
+from program import output_of
+
 CELL = 64
-
-
-def run(*arguments, input):
-    done = subprocess.run([PROGRAM, *arguments], input=input, capture_output=True, timeout=60)
-    assert done.returncode == 0, (done.stderr, input[:2000])
-    return done.stdout
 
 
 def number(low=-50, high=50):
@@ -191,7 +185,7 @@ def stays_near(line, other):
 
 def check_random_picture():
     text, outlines = picture()
-    drawing = run("trace", "-", input=text.encode())
+    drawing = output_of("trace", "-", input=text.encode())
     paths = [
         [complex(*map(int, word.split(","))) for word in line.split(" ")]
         for line in drawing.decode().splitlines()
@@ -214,7 +208,7 @@ def check_random_picture():
             at = next(i for i in range(at, len(points)) if abs(points[i] - piece[-1]) <= 1.5)
 
     sound = ["sound", "-", "-o", "-", "--length", "1ms"]
-    assert run(*sound, input=text.encode()) == run(*sound, input=drawing), text
+    assert output_of(*sound, input=text.encode()) == output_of(*sound, input=drawing), text
 
 
 random.seed(os.environ.get("SEED", "14"))

@@ -1,7 +1,7 @@
 // Draws the oscilloscope's screen as text. Each character is a Braille pattern of 2 by 4 dots,
 // which makes a dot about square.
 import colors { ColorSupport }
-import ./scope { Scope }
+import ./scope { Scope, jump_brightness_limit }
 
 // The screen's height in lines of text, not counting its border. It's twice as many columns wide.
 pub const max_rows = 1000
@@ -26,9 +26,9 @@ data Cell { pattern: u8, brightness: F32 }
 pub fn picture(screen: Scope, palette: ColorSupport, caption: Str) -> List<Text> {
   (columns, rows) = (screen.side / 2, screen.side / 4)
 
-  // Without color, a faint dot would look as bright as any other, so it's left out.
+  // Without color, a dot that's as faint as a jump would look like a stroke, so it's left out.
   has_color = palette is :ansi256 | :true_color
-  faintest: F32 = if has_color { 0.04 } else { 0.5 }
+  faintest: F32 = if has_color { 0.04 } else { jump_brightness_limit }
   cells = List.filled_by(rows * columns, i => cell_at(screen, i % columns, i / columns, faintest))
 
   var lines: List<Text> = ["╭{"─".repeat(columns)}╮"]
@@ -62,7 +62,8 @@ fn braille(pattern: u8) -> Char {
 // The graticule has a mark at each quarter of the screen, in both directions.
 fn is_graticule(at: Int, size: Int) -> Bool { [1, 2, 3].any(quarter => at == size * quarter / 4) }
 
-// A character has only one color, so dots that are much fainter than its brightest are left out.
+// A character has only one color, which is its brightest dot's. So it leaves out any dot that's as
+// faint beside that one as a jump is beside a stroke.
 fn cell_at(screen: Scope, column: Int, row: Int, faintest: F32) -> Cell {
   var brightest = F32(0), pattern = u8(0)
   for y in 0..4 {
@@ -75,7 +76,7 @@ fn cell_at(screen: Scope, column: Int, row: Int, faintest: F32) -> Cell {
   for y in 0..4 {
     for x in 0..2 {
       dot = screen.brightness(2 * column + x, 4 * row + y)
-      if dot >= max(faintest, 0.5 * brightest) { pattern |= dot_bits[y][x] }
+      if dot >= max(faintest, jump_brightness_limit * brightest) { pattern |= dot_bits[y][x] }
     }
   }
 

@@ -1,7 +1,8 @@
-// A simulated oscilloscope in X-Y mode. It knows nothing about strokes or jumps, only samples.
+// A simulated oscilloscope in X-Y mode.
 //
-// The beam rests on each sample, and moves in a straight line to the next. The faster it moves, the
-// less it lights the phosphor, so strokes are bright and jumps are faint.
+// The beam rests on each sample, and moves in a straight line to the next. A sound doesn't say
+// which moves are jumps, so that goes by their length. A short move is taken for part of a stroke,
+// and is fully bright. A longer one is a jump, which spreads a little light along its length.
 import ./beam
 import ./geometry { Point }
 import ./wav { Recording }
@@ -11,31 +12,43 @@ pub type Side = Int where 8 <= it <= 4000
 
 const margin = 1.5
 
-// Rounding its two ends can add more than a unit to a move.
-const rounding = 2.0
+// Rounding shifts each end of a move by up to half a unit on each axis, which can add this much.
+const rounding_error = F64(2).sqrt()
 
-// A move this short may be along a stroke, so it's never dimmed. The usual move can't tell us that,
-// since in fine detail most moves cut a corner, and are shorter than those along a straight line.
-// Rounding adds at most a unit on each axis.
-const longest_stroke_move = F64(beam.widest_spacing) + F64(2).sqrt()
+// A move this short may be along a stroke. The recording's own spacing can't tell us that, since in
+// fine detail most moves cut a corner, and are shorter than those along a straight line.
+const longest_stroke_move = F64(beam.widest_spacing) + rounding_error
 
-// In a field of dots, the usual move is itself a jump. This keeps every jump under half as bright
-// as a stroke, so that the display leaves it out wherever it can't give it a fainter color.
-const longest_bright_move = F64(beam.widest_spacing) / 2.0
+// A stroke's brightness is 1, and every jump's is under this. The display hides jumps by it.
+pub const jump_brightness_limit: F32 = 0.5
+
+// Every jump is longer than the widest spacing, so this much light leaves it under that limit.
+const most_jump_light = F64(beam.widest_spacing) * F64(jump_brightness_limit)
 
 pub type Scope {
   pub readonly side: Side,
-  dots: List<F32>,   // how bright each is, from 0 to 1, row by row from the top
-  bright_move: F64,  // a jump is dimmed by how much longer it is than this
+  dots: List<F32>,  // how bright each is, from 0 to 1, row by row from the top
+  jump_light: F64,  // a jump's brightness is this divided by its length
 }
 
 // Returns a dark screen, with its intensity set to suit the recording.
 pub fn Scope.new(side: Side, recording: Recording) -> Scope {
-  Scope { side, dots: List.filled(side * side, F32(0)), bright_move: usual_move(recording) }
+  Scope { side, dots: List.filled(side * side, F32(0)), jump_light: jump_light_for(recording) }
+}
+
+// A jump takes as long as a move along a stroke, so it gets as much light. But in a field of dots,
+// the estimate of such a move is itself a jump, and so there's a limit.
+fn jump_light_for(recording: Recording) -> F64 {
+  spacing = estimated_spacing(recording) else return most_jump_light
+
+  // This only shades the jumps, so whole units will do for rounding. `longest_stroke_move` needs
+  // the exact figure, or it would take a jump of 514 units for a stroke.
+  min(spacing + rounding_error.ceil(), most_jump_light)
 }
 
 // Takes the lower quartile of some moves from all through the recording, so as to miss the jumps.
-fn usual_move(recording: Recording) -> F64 {
+// Returns none if the beam is still in all of those.
+fn estimated_spacing(recording: Recording) -> F64? {
   var moves = List<Int>()
   for i in 1..recording.size() by recording.size() / 10_000 + 1 {
     move = recording.sample(i - 1).squared_distance(recording.sample(i))
@@ -43,8 +56,8 @@ fn usual_move(recording: Recording) -> F64 {
   }
 
   moves.sort()
-  quartile = moves.get(moves.size / 4) else return longest_bright_move
-  min(F64(quartile).sqrt() + rounding, longest_bright_move)
+  quartile = try moves.get(moves.size / 4)
+  F64(quartile).sqrt()
 }
 
 pub fn Scope.brightness(self, column: Int, row: Int) -> F32 { @dots[row * @side + column] }
@@ -65,11 +78,12 @@ fn Scope.sweep(edit self, from: Point, to: Point) {
   (x0, y0) = @position(from)
   (x1, y1) = @position(to)
   length = F64(from.squared_distance(to)).sqrt()
-  level = F32(if length <= longest_stroke_move { 1.0 } else { @bright_move / length })
+  is_jump = length > longest_stroke_move
+  level = F32(if is_jump { @jump_light / length } else { 1.0 })
 
   // A stroke may have just one sample, between two jumps. A fully bright line covers its own ends,
   // and marking them too would make it ragged.
-  if level < 1.0 or from == to {
+  if is_jump or from == to {
     @light(dot_at(x0), dot_at(y0), 1.0)
     @light(dot_at(x1), dot_at(y1), 1.0)
   }

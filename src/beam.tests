@@ -114,14 +114,14 @@ test "every sample is on a stroke, and no part of a stroke is far from a sample"
   spread: Spread,
   wanted: u8,
 ) {
-  picture = scribble(seed, count % 12, spread)
-  strokes = runs.made_whole(tour.plan(picture).traced_strokes())
+  scribbled = scribble(seed, count % 12, spread)
+  strokes = runs.made_whole(tour.plan(scribbled).traced_strokes())
   samples = samples_for(strokes, Int(wanted) + 1)
-  expect samples.all(sample => picture.strokes.any(line => distance_to(line, sample) < 0.7072))
+  expect samples.all(sample => scribbled.strokes.any(line => distance_to(line, sample) < 0.7072))
 
   lengths = measure_runs(strokes).map(length => F64(length) / 256.0)
   step = plain_step(lengths, samples.size)
-  for line in picture.strokes {
+  for line in scribbled.strokes {
     for end in [line.from, line.to] {
       expect samples.any(sample => F64(sample.squared_distance(end)).sqrt() <= step + 0.72)
     }

@@ -3,12 +3,10 @@
 // The card is drawn in floats, in units that make the heart 32 wide, and is rounded at the end.
 import math { pi }
 import random
-import vectors { Vec2, vec2 }
+import vectors { vec2 }
 import ./drawing { Polyline }
-import ./geometry { Point }
-import ./lettering { Curve }
-
-type Vector = Vec2<F64>
+import ./geometry { Point, Vector }
+import ./lettering { CardPath }
 
 type Trim = echo | lace | rays
 
@@ -19,15 +17,15 @@ const resolution = 100.0
 pub fn make(message: Str, seed: Int) -> List<Polyline> fails lettering.Unwritable {
   var rng = random.new(seed)
   half = half_heart(48)
-  var curves = [whole(half)].list() + lettering.write(message)
-  curves += mirrored(trim(Trim.all[rng.below(Trim.all.size)], half))
+  var paths = [whole(half)].list() + lettering.write(message)
+  paths += mirrored(trim(Trim.all[rng.below(Trim.all.size)], half))
 
   // The ornaments go on the right, unless they're flipped. An arrow takes two of the corners.
   flip = if rng.chance(0.5) { -1.0 } else { 1.0 }
   var extras = ornaments(edit rng, -1.0).list()
   extras += if rng.chance(0.6) { arrow(half) } else { ornaments(edit rng, 1.0) }
-  curves += extras.map(curve => curve.map(point => vec2(flip * point.x, point.y)))
-  curves.map(curve => curve.map(rounded))
+  paths += extras.map(path => path.map(point => vec2(flip * point.x, point.y)))
+  paths.map(path => path.map(rounded))
 }
 
 fn rounded(point: Vector) -> Point { Point { x: coordinate(point.x), y: coordinate(point.y) } }
@@ -43,7 +41,7 @@ fn heart_at(t: F64) -> Vector {
 }
 
 // Returns the right half of the heart, in this many strokes of about equal length.
-fn half_heart(strokes: Size) -> Curve {
+fn half_heart(strokes: Size) -> CardPath {
   fine = List.filled_by(1001, i => heart_at(pi * F64(i) / 1000.0))
   var distances: List<F64> = [0.0]
   for i in 1..fine.size {
@@ -56,36 +54,38 @@ fn half_heart(strokes: Size) -> Curve {
   })
 }
 
-fn mirror(curve: Curve) -> Curve { curve.map(point => vec2(-point.x, point.y)) }
-fn mirrored(curves: [Curve]) -> List<Curve> { curves.flat_map(curve => [curve, mirror(curve)]) }
-fn whole(half: Curve) -> Curve { half + mirror(half).reversed()[1..] }
+fn mirror(path: CardPath) -> CardPath { path.map(point => vec2(-point.x, point.y)) }
+
+fn mirrored(paths: [CardPath]) -> List<CardPath> { paths.flat_map(path => [path, mirror(path)]) }
+
+fn whole(half: CardPath) -> CardPath { half + mirror(half).reversed()[1..] }
 
 // Returns the direction that points out of the heart at one of its inner points.
-fn outward(half: Curve, i: Size) -> Vector {
+fn outward(half: CardPath, i: Size) -> Vector {
   (half[i + 1] - half[i - 1]).perpendicular().normalize_or_zero()
 }
 
 // Returns the right half of a trim. Each starts a little way out of the notch, where there's room.
-fn trim(kind: Trim, half: Curve) -> List<Curve> {
-  var curves = List<Curve>()
+fn trim(kind: Trim, half: CardPath) -> List<CardPath> {
+  var paths = List<CardPath>()
   match kind {
     :echo => {
-      var line: Curve = [vec2(0.0, 11.0)]
+      var line: CardPath = [vec2(0.0, 11.0)]
       for i in 7..half.size - 1 { line.push(half[i] + outward(half, i).scale(1.8)) }
-      curves.push(line + [vec2(0.0, -20.0)])
+      paths.push(line + [vec2(0.0, -20.0)])
     }
-    :lace => for i in 4..half.size - 4 by 4 { curves.push(scallop(half[i], half[i + 4])) }
+    :lace => for i in 4..half.size - 4 by 4 { paths.push(scallop(half[i], half[i + 4])) }
     :rays => for i in 8..half.size - 4 by 3 {
       reach = if i % 2 == 0 { 3.8 } else { 2.8 }
-      curves.push([1.5, reach].map(distance => half[i] + outward(half, i).scale(distance)))
+      paths.push([1.5, reach].map(distance => half[i] + outward(half, i).scale(distance)))
     }
   }
 
-  curves
+  paths
 }
 
 // Returns half a circle, which bulges to the left on the way from one point to the other.
-fn scallop(from: Vector, to: Vector) -> Curve {
+fn scallop(from: Vector, to: Vector) -> CardPath {
   center = from.mix(to, 0.5)
   List.filled_by(7, i => match i {
     0 => from
@@ -97,7 +97,7 @@ fn scallop(from: Vector, to: Vector) -> Curve {
 fn direction(angle: F64) -> Vector { vec2(angle.cos(), angle.sin()) }
 
 // Returns an arrow that goes in at the lower left, and comes out behind the upper right.
-fn arrow(half: Curve) -> List<Curve> {
+fn arrow(half: CardPath) -> List<CardPath> {
   (entry, exit) = (mirror(half)[36], half[17])
   forward = (exit - entry).normalize_or_zero()
   side = forward.perpendicular()
@@ -105,37 +105,37 @@ fn arrow(half: Curve) -> List<Curve> {
   neck = tip - forward.scale(3.0)
   barbs = tip - forward.scale(4.2)
   head = [neck, barbs + side.scale(2.0), tip, barbs - side.scale(2.0), neck]
-  var curves: List<Curve> = [[exit, neck], head]
+  var paths: List<CardPath> = [[exit, neck], head]
 
-  var shaft: Curve = [entry]
+  var shaft: CardPath = [entry]
   for distance in [6.0, 4.0, 2.0] {
     root = tail + forward.scale(distance)
     ends = root - forward.scale(2.0)
-    curves.push([ends + side.scale(2.0), root, ends - side.scale(2.0)])
+    paths.push([ends + side.scale(2.0), root, ends - side.scale(2.0)])
     shaft.push(root)
   }
 
-  curves + [shaft]
+  paths + [shaft]
 }
 
 // Returns small hearts and sparkles for the upper corner on one side, and the lower on the other.
-fn ornaments(edit rng: random.Rng, side: F64) -> List<Curve> {
-  var curves = List<Curve>()
+fn ornaments(edit rng: random.Rng, side: F64) -> List<CardPath> {
+  var paths = List<CardPath>()
   for (x, y, radius) in [(17.5, 15.5, 2.2), (-15.5, -15.5, 3.8)] {
     shape = if rng.chance(0.6) { small_heart() } else { sparkle() }
     turn = direction(0.8 * (rng.float() - 0.5)).scale(radius)
-    curves.push(shape.map(point => vec2(side * x, y) + point.rotate(turn)))
+    paths.push(shape.map(point => vec2(side * x, y) + point.rotate(turn)))
   }
 
-  curves
+  paths
 }
 
 // These two have a radius of about 1.
-fn small_heart() -> Curve {
+fn small_heart() -> CardPath {
   whole(half_heart(10)).map(point => (point + vec2(0.0, 2.5)).scale(1.0 / 16.0))
 }
 
-fn sparkle() -> Curve {
+fn sparkle() -> CardPath {
   List.filled_by(
     9,
     i => direction(pi * F64(i % 8) / 4.0).scale(if i % 2 == 0 { 1.1 } else { 0.35 }),

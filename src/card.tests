@@ -12,7 +12,7 @@ test "a card reads back from its text, and is drawn 50 times a second" (seed: In
 }
 
 // Counts the edges that a ray from the point to the right crosses.
-fn is_inside(point: Vector, outline: Curve) -> Bool {
+fn is_inside(point: Vector, outline: CardPath) -> Bool {
   var crossings = 0
   for i in 1..outline.size {
     (a, b) = (outline[i - 1], outline[i])
@@ -27,7 +27,7 @@ fn is_inside(point: Vector, outline: Curve) -> Bool {
 test "any message stays inside the heart" (word_sizes: List<u8>) {
   outline = whole(half_heart(48))
   message = word_sizes.first_items(12).map(size => "M".repeat(1 + size % 12)).join(" ")
-  for curve in lettering.write(message) {
-    for point in curve { expect is_inside(point, outline) }
+  for path in lettering.write(message) {
+    for point in path { expect is_inside(point, outline) }
   }
 }

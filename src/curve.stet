@@ -1,7 +1,8 @@
 // Curves, and the strokes that stand in for them. Every place here is an offset from the curve's
 // start, so a small curve is as precise far from 0,0 as near it.
 import math { pi, tau }
-import ./transform { Matrix, Vector }
+import ./geometry { Vector }
+import ./transform { Matrix }
 
 pub type Curve =
   // A Bézier curve, with two control points and an end.

@@ -22,8 +22,8 @@ const reset = "\u{1b}[0m"
 // One character's part of the screen.
 data Cell { pattern: u8, brightness: F32 }
 
-// Returns the lines of a picture of the screen, with an ASCII caption in its lower border.
-pub fn picture(screen: Scope, palette: ColorSupport, caption: Str) -> List<Text> {
+// Returns the screen as lines of text, with an ASCII caption in its lower border.
+pub fn as_lines(screen: Scope, palette: ColorSupport, caption: Str) -> List<Text> {
   (columns, rows) = (screen.side / 2, screen.side / 4)
 
   // Without color, a dot that's as faint as a jump would look like a stroke, so it's left out.

@@ -10,32 +10,32 @@ fn without_escapes(line: Str) -> Text {
   pieces[0] + pieces[1..].map(piece => piece.cut('m').1 else "").join("")
 }
 
-test "a plain picture shows the strokes, and not the jump" {
-  expect picture(corner(3), :plain, "hi")
+test "a plain screen shows the strokes, and not the jump" {
+  expect as_lines(corner(3), :plain, "hi")
     == ["╭──────╮", "│⢰     │", "│⢸     │", "│⠸⠤⠤⠤⠤⠄│", "╰─ hi ─╯"]
 }
 
 test "a caption that doesn't fit is left out" {
-  expect picture(corner(3), :plain, "long").last() == "╰──────╯"
+  expect as_lines(corner(3), :plain, "long").last() == "╰──────╯"
 }
 
 test "in color, strokes have the brightest shade, and each line ends with a reset" {
-  expect picture(corner(3), :ansi256, "")[2].starts_with("│\u{1b}[38;5;218;48;5;16m⢸")
-  expect picture(corner(3), :true_color, "")[2].starts_with("│\u{1b}[38;2;255;160;196;48;2;")
-  expect picture(corner(3), each(:ansi256, :true_color), "")[2].ends_with("\u{1b}[0m│")
+  expect as_lines(corner(3), :ansi256, "")[2].starts_with("│\u{1b}[38;5;218;48;5;16m⢸")
+  expect as_lines(corner(3), :true_color, "")[2].starts_with("│\u{1b}[38;2;255;160;196;48;2;")
+  expect as_lines(corner(3), each(:ansi256, :true_color), "")[2].ends_with("\u{1b}[0m│")
 }
 
 test "a trace dims as it fades, and then goes out" {
   var screen = corner(3)
   screen.fade(0.2)
-  expect picture(screen, :ansi256, "")[2].starts_with("│\u{1b}[38;5;89;48;5;16m⢸")
+  expect as_lines(screen, :ansi256, "")[2].starts_with("│\u{1b}[38;5;89;48;5;16m⢸")
   screen.fade(0.1)
-  expect not picture(screen, :ansi256, "")[2].contains("⢸")
+  expect not as_lines(screen, :ansi256, "")[2].contains("⢸")
 }
 
-test "a picture fits its terminal" (columns: u8, lines: u8, palette: ColorSupport) {
+test "the screen fits its terminal" (columns: u8, lines: u8, palette: ColorSupport) {
   (width, height) = (6 + Int(columns) % 80, 4 + Int(lines) % 40)
-  shown = picture(corner(rows_to_fit(width, height)), palette, "q quits")
+  shown = as_lines(corner(rows_to_fit(width, height)), palette, "q quits")
   expect shown.size <= height and 2 * shown.size - 2 <= width
   for line in shown {
     expect without_escapes(line).char_count() == 2 * shown.size - 2
@@ -75,7 +75,7 @@ test "no jump looks like a stroke, whatever else is in the sound" (
   }
 
   (screen, strokes) = (exposed(runs.flatten(), side_for(rows)), without_jumps(runs, rows))
-  expect picture(screen, :plain, "") == picture(strokes, :plain, "")
+  expect as_lines(screen, :plain, "") == as_lines(strokes, :plain, "")
 
   // In color, all of a character's dots have one shade, and the brightest is for strokes alone.
   for row in 0..rows {

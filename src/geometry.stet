@@ -1,6 +1,11 @@
-// Points and strokes on the oscilloscope's screen.
+// Points and strokes on the oscilloscope's screen, and the vectors that some are made from.
 
 must not panic
+
+import vectors { Vec2 }
+
+// A place or an offset in a card or an SVG picture, before it's rounded to a Point.
+pub type Vector = Vec2<F64>
 
 // A place on the screen, which is also a stereo sample: x is the left channel and points right, and
 // y is the right channel and points up.

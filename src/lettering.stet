@@ -1,10 +1,12 @@
 // Sets a message inside the card's heart, as large as it will fit.
 //
 // Lengths here are the card's, in which the heart is 32 wide.
-import vectors { Vec2, vec2 }
+import vectors { vec2 }
 import ./font { Glyph }
+import ./geometry { Vector }
 
-pub type Curve = List<Vec2<F64>>
+// One of the drawing's paths, in the card's units and not yet rounded.
+pub type CardPath = List<Vector>
 
 pub type Unwritable = no_glyph(Char) | too_long
 
@@ -32,7 +34,7 @@ type Word = List<Glyph>
 // A line's glyphs, with an empty one for each space.
 data Line { glyphs: List<Glyph>, base: F64 }
 
-pub fn write(message: Str) -> List<Curve> fails Unwritable {
+pub fn write(message: Str) -> List<CardPath> fails Unwritable {
   // Keyboards add an invisible character after a heart, to ask for it in color.
   words = message.replace("\u{fe0f}", "").words().map(word => word.char_list()
     .map(char => { font.glyph(char) else fail Unwritable.no_glyph(char) }))
@@ -40,7 +42,7 @@ pub fn write(message: Str) -> List<Curve> fails Unwritable {
   // The scale is the size of one of the font's units.
   for hundredths in reverse 10..=130 {
     scale = F64(hundredths) / 100.0
-    if wrap(words, scale) is some(lines) { return lines.flat_map(line => line.curves(scale)) }
+    if wrap(words, scale) is some(lines) { return lines.flat_map(line => line.paths(scale)) }
   }
 
   fail :too_long
@@ -81,15 +83,15 @@ fn advance_of(glyph: Glyph) -> Int {
   if glyph.is_empty() { font.advance / 2 } else { font.advance }
 }
 
-fn Line.curves(self, scale: F64) -> List<Curve> {
-  var curves = List<Curve>(), left = -F64(width_of(@glyphs)) / 2.0
+fn Line.paths(self, scale: F64) -> List<CardPath> {
+  var paths = List<CardPath>(), left = -F64(width_of(@glyphs)) / 2.0
   for glyph in @glyphs {
-    for path in glyph {
-      curves.push(path.map(((x, y)) => vec2((left + F64(x)) * scale, @base + F64(y) * scale)))
+    for points in glyph {
+      paths.push(points.map(((x, y)) => vec2((left + F64(x)) * scale, @base + F64(y) * scale)))
     }
 
     left += F64(advance_of(glyph))
   }
 
-  curves
+  paths
 }

@@ -1,5 +1,5 @@
-// Counts the lines of a message that's all Ls, each of which is one curve.
-fn line_count(message: Str) -> Int { Set.of(write(message).map(curve => curve[0].y.bits())).size }
+// Counts the lines of a message that's all Ls, each of which is one path.
+fn line_count(message: Str) -> Int { Set.of(write(message).map(path => path[0].y.bits())).size }
 
 test "a message is wrapped where that lets it be larger" {
   expect line_count("") == 0
@@ -9,7 +9,7 @@ test "a message is wrapped where that lets it be larger" {
 }
 
 test "every letter is written, in a line that's centered" {
-  xs = write("LL  L").flat_map(curve => curve.map(point => point.x))
+  xs = write("LL  L").flat_map(path => path.map(point => point.x))
   expect xs.size == 9 and xs.min() == xs.max().map(right => -right)
 }
 

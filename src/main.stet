@@ -139,7 +139,7 @@ fn show(file: cli.FileOrDash, options: ShowOptions) fails Failure {
     if not has_ended { return }
   }
 
-  // After a live show, this leaves the picture on the screen.
+  // After a live show, this leaves a still in the terminal.
   print_still(recording, options.rows)
 }
 
@@ -147,7 +147,7 @@ fn show(file: cli.FileOrDash, options: ShowOptions) fails Failure {
 fn print_still(recording: Recording, rows: display.Rows?) {
   var screen = Scope.new(display.side_for(rows else still_rows()), recording)
   screen.play(recording, 0, recording.size())
-  for line in display.picture(screen, terminal.palette(:output), "") { Console.print(line) }
+  for line in display.as_lines(screen, terminal.palette(:output), "") { Console.print(line) }
 }
 
 // Leaves a line for the shell's prompt.

@@ -7,7 +7,7 @@ import ./mirror { Flip }
 const flag = "0,0 0,4 0,8 6,6 0,4  # a flag that points to the right\n"
 
 test "--flip x mirrors a drawing left to right" with scenarios {
-  picture = """
+  still = """
     ╭────────────────╮
     │         ⢀⣀⠤⠔⡆  │
     │   ⢀⣀⠤⠔⠒⠉⠁   ⡇  │
@@ -23,13 +23,13 @@ test "--flip x mirrors a drawing left to right" with scenarios {
     write_file("flag.txt", flag)
     expect run_command("sound flag.txt --length 1s --flip x -o flag.wav")
       == CommandResult { stderr: "4 strokes and 1 jump, in 50 loops of 1,920 samples (20.0 ms)\n" }
-    expect run_command("show flag.wav --still --rows 8") == CommandResult { stdout: "{picture}\n" }
+    expect run_command("show flag.wav --still --rows 8") == CommandResult { stdout: "{still}\n" }
   })
 }
 
 test "--flip y mirrors an SVG picture top to bottom" with scenarios {
   ramp = `<svg xmlns="http://www.w3.org/2000/svg"><polygon points="0,0 0,30 40,30"/></svg>`
-  picture = """
+  still = """
     ╭────────────────╮
     │                │
     │⢰⠒⠒⠒⠒⠒⠒⠒⠒⠒⠒⠒⠒⢒⠖⠂│
@@ -44,12 +44,12 @@ test "--flip y mirrors an SVG picture top to bottom" with scenarios {
   with_tool(() => {
     expect run_command("sound - --length 1s --rate 48000 --flip y -o ramp.wav", input: "{ramp}\n")
       == CommandResult { stderr: "3 strokes and 0 jumps, in 50 loops of 960 samples (20.0 ms)\n" }
-    expect run_command("show ramp.wav --still --rows 8") == CommandResult { stdout: "{picture}\n" }
+    expect run_command("show ramp.wav --still --rows 8") == CommandResult { stdout: "{still}\n" }
   })
 }
 
 test "--flip both turns a card upside down" with scenarios {
-  picture = """
+  still = """
     ╭────────────────────────────────╮
     │                ⡀               │
     │    ⡸⡆         ⡰⠑⡄              │
@@ -73,7 +73,7 @@ test "--flip both turns a card upside down" with scenarios {
   with_tool(() => {
     expect run_command("sound --message 'Ada ♥ Bo' --seed 13 --length 1s --flip both -o card.wav")
       == CommandResult { stderr }
-    expect run_command("show card.wav --still --rows 16") == CommandResult { stdout: "{picture}\n" }
+    expect run_command("show card.wav --still --rows 16") == CommandResult { stdout: "{still}\n" }
   })
 }
 

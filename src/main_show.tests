@@ -7,10 +7,10 @@ import server/scenarios {
 import ./helpers { dot, point, wav_file }
 import ./main { expect_report, refusal, with_tool }
 
-test "a sound is shown as a still picture when there's no terminal" with scenarios {
+test "a sound is shown as a still when there's no terminal" with scenarios {
   with_tool(() => {
     expect run_command("sound kite -o a.wav --length 0.04s").exit_code == 0
-    picture = """
+    still = """
       ╭────────╮
       │ ⢀⡠⠔⠢⢄⡀ │
       │  ⠣⡀⢀⠜  │
@@ -18,7 +18,7 @@ test "a sound is shown as a still picture when there's no terminal" with scenari
       │    ⠇   │
       ╰────────╯
       """
-    expect run_command("show a.wav --rows 4") == CommandResult { stdout: "{picture}\n" }
+    expect run_command("show a.wav --rows 4") == CommandResult { stdout: "{still}\n" }
     expect run_command("show -", input: read_file_bytes("a.wav") else []).stdout.lines().size == 34
     expect run_command("show kite") == refusal(1, "kite: it isn't a WAV file")
   })
@@ -51,7 +51,7 @@ fn start_show(options: Str) -> HostProcess {
   start_command("show a.wav {options}", has_terminal: true)
 }
 
-test "a live show keeps time, and leaves the picture behind" with scenarios {
+test "a live show keeps time, and leaves a still behind" with scenarios {
   with_tool(() => {
     show = start_show("--rows 14")
     expect show.wait_for_exit(0.9s) is none

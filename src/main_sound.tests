@@ -22,9 +22,9 @@ test "a drawing becomes a sound, from a file or a pipe" with scenarios {
 // The claims stop at `render` and `Sound.write`, so this checks what main does around them.
 test "the saved file is the rendered loop, over and over" (seed: Int, spread: Spread)
     with scenarios {
-  picture = scribble(seed, 4, spread)
-  text = drawing.format(picture.strokes.map(stroke => [stroke.from, stroke.to].list()))
-  rendered = sound.render(picture, Timing { rate: 8000, refresh: 9, length: 0.3s })
+  scribbled = scribble(seed, 4, spread)
+  text = drawing.format(scribbled.strokes.map(stroke => [stroke.from, stroke.to].list()))
+  rendered = sound.render(scribbled, Timing { rate: 8000, refresh: 9, length: 0.3s })
   samples = List.filled(rendered.loops, rendered.one_loop).flat_map(one_loop => one_loop)
   with_tool(() => {
     command = "sound - -o a.wav --rate 8000 --refresh 9 --length 0.3s"

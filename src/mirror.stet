@@ -1,7 +1,7 @@
 // Mirrors a loop of samples, for an oscilloscope that shows a channel backwards.
 //
 // A channel is flipped by turning its sign round. But -32768 has no opposite in 16 bits, and
-// clipping it would bend the picture. So all of a channel that has it also moves down by one unit.
+// clipping it would bend the image. So all of a channel that has it also moves down by one unit.
 
 must not panic
 
@@ -38,7 +38,7 @@ pub spec fn is_flipped(after: [Point], before: [Point], flip: Flip) -> Bool {
   }
 }
 
-// The picture is never bent or shrunk, even at the screen's edge: any two samples are just as far
+// The image is never bent or shrunk, even at the screen's edge: any two samples are just as far
 // apart as they were, but the other way round on a flipped axis.
 pub proof fn image_is_exact(after: [Point], before: [Point], flip: Flip, i: Size, j: Size) {
   require is_flipped(after, before, flip) and i < before.size and j < before.size

@@ -43,7 +43,8 @@ pub fn Network.degrees(self) -> List<Size> {
   degrees
 }
 
-type Exit { edge: Edge, squared_length: Int }
+// The shortest jump that's been found so far from one piece to any other.
+type CandidateJump { edge: Edge, squared_length: Int }
 
 // Borůvka's algorithm: in each round, every piece takes its shortest jump to another piece, which
 // at least halves their number.
@@ -58,17 +59,17 @@ fn Network.jumps_between_pieces(self) -> List<Edge> {
     piece_of = List.filled_by(@junctions.size, junction => pieces.find(junction))
     for junction, piece in piece_of { tree.set_group(junction, piece) }
 
-    var shortest = List<Exit?>.filled(@junctions.size, none)
+    var shortest = List<CandidateJump?>.filled(@junctions.size, none)
     for junction, piece in piece_of {
       limit = shortest[piece]?.squared_length else Int.max_value()
       neighbor = tree.nearest_outside(piece, @junctions[junction], limit) else continue
       edge = Edge { a: junction, b: neighbor.index }
-      shortest[piece] = Exit { edge, squared_length: neighbor.squared_distance }
+      shortest[piece] = CandidateJump { edge, squared_length: neighbor.squared_distance }
     }
 
     for found in shortest {
-      if found is some(exit) and pieces.union(exit.edge.a, exit.edge.b) {
-        jumps.push(exit.edge)
+      if found is some(jump) and pieces.union(jump.edge.a, jump.edge.b) {
+        jumps.push(jump.edge)
         piece_count -= 1
       }
     }

@@ -1,6 +1,7 @@
 // The outlines of a picture, in its own units, with y going down.
 import ./curve { Curve }
-import ./transform { Transform, Vector }
+import ./geometry { Vector }
+import ./transform { Transform }
 
 // Each segment begins where the one before it ends, so an outline can't have a gap. A closed one
 // then goes straight back to its start.

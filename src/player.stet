@@ -59,7 +59,7 @@ fn animate(
     screen.play(recording, played, due)
     (played, elapsed) = (due, now)
 
-    lines = display.picture(screen, palette, caption(recording, played))
+    lines = display.as_lines(screen, palette, caption(recording, played))
     frame = "{if is_resized { erase_all } else { "" }}{centered(lines, size)}"
     io.write_stdout(frame) catch io.Error { reason: :canceled, .. } { return false }
   }
@@ -88,7 +88,7 @@ fn caption(recording: Recording, played: Size) -> Text {
 
 const erase_all = "\u{1b}[2J"
 
-// Returns text that draws a picture's lines in the middle of a terminal of this size.
+// Returns text that draws the screen's lines in the middle of a terminal of this size.
 fn centered(lines: [Text], size: (Int, Int)) -> Text {
   width = lines[0].char_count()
   (left, top) = (max(size.0 - width, 0) / 2, max(size.1 - lines.size, 0) / 2)

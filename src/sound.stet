@@ -71,7 +71,7 @@ fn Timing.wanted_samples(self) -> beam.SampleCount {
 }
 
 // Returns how often to repeat a loop, or none if a WAV file can't hold that. The sound ends where a
-// loop does, so a player that repeats it doesn't break the picture.
+// loop does, so a player that repeats it doesn't break the image.
 fn Timing.loops_of(self, loop_size: beam.SampleCount) -> Size? {
   claim (result is none) == (@fewest_loops(loop_size) * loop_size > wav.max_samples)
   claim if result is some(loops) { loops == @fewest_loops(loop_size) }

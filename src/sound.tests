@@ -18,8 +18,8 @@ test "a sound that a WAV file can't hold is refused" {
 }
 
 test "a dot counts as one step, even if the tour begins in the middle of it" {
-  picture = drawing.parse("1,900 2,900\n0,900 1,900\n-25500,0 25500,0")
-  one_loop = render(picture, Timing { rate: 1, refresh: 1, length: 1s }).one_loop
+  dot_and_line = drawing.parse("1,900 2,900\n0,900 1,900\n-25500,0 25500,0")
+  one_loop = render(dot_and_line, Timing { rate: 1, refresh: 1, length: 1s }).one_loop
   expect one_loop.size == 101 and one_loop.count(sample => sample.y > 0) == 1
 }
 

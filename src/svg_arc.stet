@@ -2,8 +2,9 @@
 // end's offset from its start.
 import vectors { vec2 }
 import ./curve { Curve }
+import ./geometry { Vector }
 import ./rounding
-import ./transform { Matrix, Vector }
+import ./transform { Matrix }
 
 const zero: Vector = vec2(0.0, 0.0)
 

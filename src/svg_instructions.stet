@@ -1,8 +1,8 @@
 // Reads a path's `d` attribute as instructions, each of which is a command and its numbers.
 import scan { Scanner }
 import vectors { vec2 }
+import ./geometry { Vector }
 import ./svg_numbers { Flaw }
-import ./transform { Vector }
 
 pub table Command  | letter: u8 | number_count: Size {
   move             | 'm'        | 2

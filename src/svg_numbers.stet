@@ -1,7 +1,7 @@
 // Numbers, lengths and lists of them, as SVG's attributes spell them.
 import scan { Scanner }
 import vectors { vec2 }
-import ./transform { Vector }
+import ./geometry { Vector }
 
 // What's wrong with an attribute's value.
 pub table Flaw | message: Str {

@@ -1,13 +1,13 @@
 // Follows a path's `d` attribute with a pen, which makes an outline for each subpath.
 import vectors { vec2 }
 import ./curve { Curve }
+import ./geometry { Vector }
 import ./outline { Outline, Segment }
 import ./rounding
 import ./svg_arc { Arc, Chord }
 import ./svg_instructions { Instruction }
 import ./svg_numbers { Flaw }
 import ./svg_tally { Tally }
-import ./transform { Vector }
 
 const zero: Vector = vec2(0.0, 0.0)
 

@@ -2,10 +2,10 @@
 import math { pi, tau }
 import vectors { vec2 }
 import ./curve { Curve }
+import ./geometry { Vector }
 import ./outline { Outline, Segment }
 import ./svg_numbers { Flaw }
 import ./svg_path
-import ./transform { Vector }
 import ./xml_tags { Tag }
 
 // Each case has its element's name.

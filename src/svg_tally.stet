@@ -1,9 +1,9 @@
 // Adds up a path's moves by the decimals as written, to give an arc its exact chord.
 import vectors { vec2 }
 import ./exact { Exact }
+import ./geometry { Vector }
 import ./svg_instructions { Instruction, Number }
 import ./svg_numbers { Flaw }
-import ./transform { Vector }
 
 data Totals { x: Exact = Exact.zero(), y: Exact = Exact.zero() }
 

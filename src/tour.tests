@@ -46,8 +46,8 @@ test "every drawing on five points has a tour" {
 }
 
 test "any scribble has a tour" (seed: Int, count: u8, spread: Spread) {
-  picture = scribble(seed, count, spread)
-  lit = plan(picture).traced_strokes()
-  expect lit.size == picture.strokes.size
-  for line in picture.strokes { expect lit.has(line) or lit.has(line.reversed()) }
+  scribbled = scribble(seed, count, spread)
+  lit = plan(scribbled).traced_strokes()
+  expect lit.size == scribbled.strokes.size
+  for line in scribbled.strokes { expect lit.has(line) or lit.has(line.reversed()) }
 }

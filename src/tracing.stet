@@ -1,8 +1,7 @@
 // Scales a picture's outlines to the size of a drawing, and turns them into paths of whole points.
 import ./drawing { Polyline }
-import ./geometry { Point }
+import ./geometry { Point, Vector }
 import ./outline { Outline }
-import ./transform { Vector }
 
 // The longer side of the box around the outlines, in the drawing's units.
 const full_size = 64_000.0

@@ -1,8 +1,7 @@
 // Moves, turns, scales and skews the plane.
-import vectors { Vec2, vec2 }
+import vectors { vec2 }
+import ./geometry { Vector }
 import ./rounding
-
-pub type Vector = Vec2<F64>
 
 // A linear map, given by where it takes each axis.
 pub data Matrix { x: Vector, y: Vector }

@@ -1,4 +1,4 @@
-// The lemmas behind beam.stet's claims.
+// The lemmas behind the claims in beam.stet and beam_spec.stet.
 part of beam
 
 // This is why a binary search finds the narrowest step.
@@ -74,6 +74,16 @@ proof fn run_is_listed(strokes: [Stroke], last: Int, count: Int) {
   if last < count - 1 { run_is_listed(strokes, last, count - 1) }
 }
 
+spec fn Ruler.total(self) -> Int { @whole * @count + @remainder }
+
+// Whether the carry is what's left over after this many marks.
+spec fn Ruler.has_made(self, marks: Int) -> Bool {
+  mark_at(marks, @count, @total()) * @count + @carry == marks * @total()
+}
+
+// How far along the loop the current stroke starts, given how many marks have been made.
+spec fn Ruler.start_after(self, marks: Int) -> Int { mark_at(marks, @count, @total()) - @offset }
+
 // The ruler's additions keep up with the division in `mark_at`.
 proof fn next_mark(ruler: Ruler, marks: Int) {
   require marks >= 0 and ruler.has_made(marks)
@@ -113,4 +123,13 @@ proof fn count_in_range(first: Int, last: Int, count: Int) {
   require 0 <= first <= last and count >= 0
 
   claim range_list(0, count).count(k => first <= k < last) == min(last, count) - min(first, count)
+}
+
+// If (x, y) is a rounded point of the line through (dx, dy), their cross product is small.
+proof fn rounding_stays_near(x: Int, y: Int, dx: Int, dy: Int, offset: Int, span: Int) {
+  require span > 0
+  require -span <= 2 * (x * span - dx * offset) <= span
+  require -span <= 2 * (y * span - dy * offset) <= span
+
+  claim 2 * max(x * dy - y * dx, -(x * dy - y * dx)) <= max(dx, -dx) + max(dy, -dy)
 }

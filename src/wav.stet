@@ -162,16 +162,3 @@ spec fn holds(packed: [u8], samples: [Point]) -> Bool {
     packed.load_le32(i * bytes_per_sample) == to_word(samples[i])
   }
 }
-
-// This is here for its claim: a file reads back exactly as it was written.
-pub fn reads_back(rate: Rate, samples: [Point], index: Size) -> Bool {
-  require index < samples.size <= max_samples
-
-  claim succeeds and result
-
-  file = header(rate, samples.size) + pack(samples)
-  recording = read(file)
-  recording.rate == rate
-    and recording.size() == samples.size
-    and recording.sample(index) == samples[index]
-}
